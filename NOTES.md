@@ -1,0 +1,12 @@
+# Notes
+
+## Open questions about the spec
+- **Which day does a period that ends at midnight end on?** 24 hours from Friday 00:00 end at Saturday 00:00. The last hour runs on Friday, which is open, so the spec wants the plain sum. But that is on Saturday, and the spec also says that a deadline is never on a closed day. We go by the date that the deadline shows: Saturday 00:00 carries to Monday 00:00, and Monday 00:00 stays, though its last hour ran on Sunday. An office that reads the first as "Friday at 24:00" would have an earlier deadline than ours.
+
+## Rules that must always hold
+1. Every hour counts, nights and weekends too. If the period ends on an open day, my deadline is exactly the start plus the hours.
+2. If it ends on a closed day, my deadline is the same clock time on the first open day after that.
+3. My deadline is never on a closed day, and never earlier than the plain sum.
+4. I'm shown every day that was skipped, and my calendar said that each of them was closed.
+5. A deadline is never carried further than my limit. If no open day comes within it, the call fails.
+6. Computing a deadline never alters my calendar.
