@@ -10,6 +10,9 @@ import time { Date, TimeOfDay }
 // The length of a period. Use `Hours.of(n)` to check a number that someone typed.
 pub type Hours = Int where it >= 0
 
+// How many days a deadline may move. Saturday to Monday is 2, and 0 means that it can't move.
+pub type CarryLimit = Int where it >= 0
+
 // What the office's calendar and clock show in standard time, where every day has 24 hours.
 pub data OfficeTime { date: Date, clock: TimeOfDay }
 
@@ -17,6 +20,51 @@ OfficeTime is Ordered
 
 OfficeTime is Shown {
   fn text(self) -> Text { "{@date} {@clock}" }
+}
+
+pub data Deadline {
+  due: OfficeTime,
+  // The start plus the hours, which is the same as `due` unless the deadline moved.
+  plain_sum: OfficeTime,
+  // The closed days that were passed over, in order from the day of the plain sum.
+  skipped: List<Date>,
+}
+
+pub type NoDeadline =
+  // The plain sum fell on `first`, and every day was closed up to the carry limit, at `last`.
+  | no_open_day(first: Date, last: Date)
+  // The deadline would be after 9999-12-31, the last day that a Date can hold.
+  | past_last_date
+
+NoDeadline is Shown {
+  fn text(self) -> Text {
+    match self {
+      :no_open_day(first, last) => "no day is open within the carry limit, from {first} to {last}"
+      :past_last_date => "the deadline would be after 9999-12-31"
+    }
+  }
+}
+
+// Returns the deadline that's `hours` after `start`. If that falls on a closed day, it carries to
+// the same time on the first open day, which can be at most `carry_limit` days later.
+//
+// `is_closed` is asked once about each day, in order, from the day of the plain sum until one is
+// open.
+pub fn deadline(
+  start: OfficeTime,
+  hours: Hours,
+  carry_limit: CarryLimit,
+  is_closed: readonly fn(Date) -> Bool,
+) -> Deadline fails NoDeadline {
+  plain_sum = start.plus_hours(hours) else fail :past_last_date
+  var date = plain_sum.date, skipped = List<Date>()
+  while is_closed(date) {
+    if skipped.size == carry_limit { fail :no_open_day(first: plain_sum.date, last: date) }
+    skipped.push(date)
+    date = date.plus_days(1) else fail :past_last_date
+  }
+
+  Deadline { due: OfficeTime { date, clock: plain_sum.clock }, plain_sum, skipped }
 }
 
 // Returns the plain sum, which counts every hour whether or not the office is open. Returns none if

@@ -24,3 +24,60 @@ expect at("9999-12-31", "23:00").plus_hours(Int.max_value()) is none
 expect Hours.of(-1) is none
 expect "{at("2027-01-07", "09:30")}" == "2027-01-07 09:30:00"
 expect at("2027-01-07", "23:00") < at("2027-01-08", "01:00")
+
+fn is_weekend(date: Date) -> Bool { date.weekday() >= 6 }
+
+// January 4, 2027 is a Monday, and so is the holiday on January 18.
+fn is_weekend_or_holiday(date: Date) -> Bool { is_weekend(date) or date == day("2027-01-18") }
+
+test "a period that ends on an open day doesn't move, though it runs through a weekend" {
+  found = deadline(at("2027-01-08", "16:30"), 72, 7, is_weekend)
+  monday = at("2027-01-11", "16:30")
+  expect found == Deadline { due: monday, plain_sum: monday, skipped: [] }
+}
+
+test "a period that ends on a closed day carries to the same time on the first open one" {
+  expect deadline(at("2027-01-13", "16:30:05.250"), 72, 7, is_weekend_or_holiday) == Deadline {
+    due: at("2027-01-19", "16:30:05.250"),
+    plain_sum: at("2027-01-16", "16:30:05.250"),
+    skipped: [day("2027-01-16"), day("2027-01-17"), day("2027-01-18")],
+  }
+}
+
+test "a period may start on a closed day, and may have no hours" {
+  saturday = at("2027-01-09", "10:00")
+  expect deadline(saturday, 48, 0, is_weekend).due == at("2027-01-11", "10:00")
+  expect deadline(saturday, 0, 2, is_weekend).due == at("2027-01-11", "10:00")
+}
+
+test "midnight belongs to the day that it begins" {
+  expect deadline(at("2027-01-08", "00:00"), 24, 7, is_weekend).due == at("2027-01-11", "00:00")
+  expect deadline(at("2027-01-10", "00:00"), 24, 7, is_weekend).skipped.is_empty()
+  expect deadline(at("2027-01-07", "23:59:59.999"), 24, 7, is_weekend).skipped.is_empty()
+}
+
+test "a deadline may move as many days as the limit, and no more" {
+  friday = at("2027-01-08", "09:00")
+  saturday = day("2027-01-09")
+  sunday = day("2027-01-10")
+  expect deadline(friday, 24, 2, is_weekend).due == at("2027-01-11", "09:00")
+  expect deadline(friday, 24, 1, is_weekend) fails :no_open_day(first: saturday, last: sunday)
+  expect deadline(friday, 24, 0, is_weekend) fails :no_open_day(first: saturday, last: saturday)
+  expect deadline(friday, 1, 0, is_weekend).due == at("2027-01-08", "10:00")
+}
+
+test "neither the sum nor the carry goes past the last date" {
+  start = at("9999-12-30", "09:00")
+  last = day("9999-12-31")
+  expect deadline(start, 0, 7, date => date != last).due == at("9999-12-31", "09:00")
+  expect deadline(start, 39, 7, _ => false) fails :past_last_date
+  expect deadline(start, Int.max_value(), 7, _ => false) fails :past_last_date
+  expect deadline(start, 0, Int.max_value(), _ => true) fails :past_last_date
+  expect deadline(start, 0, 1, _ => true) fails :no_open_day(first: start.date, last: last)
+}
+
+expect CarryLimit.of(-1) is none
+expect "{NoDeadline.past_last_date}" == "the deadline would be after 9999-12-31"
+
+expect "{NoDeadline.no_open_day(first: day("2027-01-09"), last: day("2027-01-10"))}"
+  == "no day is open within the carry limit, from 2027-01-09 to 2027-01-10"
