@@ -49,19 +49,22 @@ NoDeadline is Shown {
 // the same time on the first open day, which can be at most `carry_limit` days later.
 //
 // `is_closed` is asked once about each day, in order, from the day of the plain sum until one is
-// open.
-pub fn deadline(
+// open. If it fails, as it might for a year whose holidays it doesn't know, so does this.
+pub fn deadline<E>(
   start: OfficeTime,
   hours: Hours,
   carry_limit: CarryLimit,
-  is_closed: readonly fn(Date) -> Bool,
-) -> Deadline fails NoDeadline {
-  plain_sum = start.plus_hours(hours) else fail :past_last_date
+  is_closed: readonly fn(Date) -> Bool fails E,
+) -> Deadline fails NoDeadline | E {
+  plain_sum = start.plus_hours(hours) else fail NoDeadline.past_last_date
   var date = plain_sum.date, skipped = List<Date>()
   while is_closed(date) {
-    if skipped.size == carry_limit { fail :no_open_day(first: plain_sum.date, last: date) }
+    if skipped.size == carry_limit {
+      fail NoDeadline.no_open_day(first: plain_sum.date, last: date)
+    }
+
     skipped.push(date)
-    date = date.plus_days(1) else fail :past_last_date
+    date = date.plus_days(1) else fail NoDeadline.past_last_date
   }
 
   Deadline { due: OfficeTime { date, clock: plain_sum.clock }, plain_sum, skipped }

@@ -81,3 +81,36 @@ expect "{NoDeadline.past_last_date}" == "the deadline would be after 9999-12-31"
 
 expect "{NoDeadline.no_open_day(first: day("2027-01-09"), last: day("2027-01-10"))}"
   == "no day is open within the carry limit, from 2027-01-09 to 2027-01-10"
+
+data UnknownYear { year: Int }
+
+fn is_closed_in_2027(date: Date) -> Bool {
+  if date.year != 2027 { fail UnknownYear { year: date.year } }
+  is_weekend(date) or date == day("2027-12-31")
+}
+
+test "a lookup that can't answer fails the call with its own failure" {
+  start = at("2027-12-29", "09:00")
+  expect deadline(start, 24, 7, is_closed_in_2027).due == at("2027-12-30", "09:00")
+  expect deadline(start, 48, 7, is_closed_in_2027) fails UnknownYear { year: 2028 }
+
+  // The limit is reached before the lookup would be asked about 2028.
+  expect deadline(start, 48, 0, is_closed_in_2027) fails NoDeadline.no_open_day(_, _)
+}
+
+port Closures {
+  is_closed(date: Date) readonly -> Bool
+}
+
+type Weekends {}
+
+Weekends is Closures {
+  fn is_closed(self, date: Date) -> Bool { is_weekend(date) }
+}
+
+test "a lookup may consult a port, and is asked once about each day" with Closures = Weekends {} {
+  found = deadline(at("2027-01-06", "09:00"), 72, 7, date => Closures.is_closed(date))
+  expect found.due == at("2027-01-11", "09:00")
+  expect Closures.is_closed.calls.map(call => call.args.date)
+    == [day("2027-01-09"), day("2027-01-10"), day("2027-01-11")]
+}
