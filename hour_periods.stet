@@ -56,9 +56,59 @@ pub fn deadline<E>(
   carry_limit: CarryLimit,
   is_closed: readonly fn(Date) -> Bool fails E,
 ) -> Deadline fails NoDeadline | E {
+  spec sum = timeline(start) + hours * hour_ms
+  spec first_day = sum.floor_div(day_ms)
+
+  // The deadline is the plain sum and one whole day for each that was skipped.
+  claim if succeeds {
+    timeline(result.plain_sum) == sum and timeline(result.due) == sum + result.skipped.size * day_ms
+  }
+
+  // The skipped days leave none out, and the lookup said that each was closed.
+  claim if succeeds {
+    every i, skip in result.skipped {
+      skip.day_number() == first_day + i and ask(skip) returned true
+    }
+  }
+
+  claim if succeeds {
+    ask(result.due.date) returned false and ask(result.due.date) never returned true
+  }
+
+  claim if succeeds {
+    result.due >= result.plain_sum and result.due.clock == result.plain_sum.clock
+  }
+
+  claim if succeeds {
+    time.days_between(result.plain_sum.date, result.due.date) <= carry_limit
+  }
+
+  // It gives up only when the lookup said that every date within the limit was closed.
+  claim (succeeds or fails NoDeadline) == (ask never failed)
+  claim if fails NoDeadline(_) { were_closed(first_day, first_day + carry_limit) }
+  claim if fails NoDeadline.past_last_date { sum + carry_limit * day_ms >= end_of_timeline() }
+  claim if fails NoDeadline.no_open_day(first, last) {
+    first.day_number() == first_day and last.day_number() == first_day + carry_limit
+  }
+
+  // It asks about each day once, in order, and about none beyond the limit.
+  claim before ask(asked) {
+    asked.day_number() == first_day + ask.calls.size and ask.calls.size <= carry_limit
+  }
+
   plain_sum = start.plus_hours(hours) else fail NoDeadline.past_last_date
   var date = plain_sum.date, skipped = List<Date>()
-  while is_closed(date) {
+  while ask(date, is_closed) {
+    invariant date.day_number() == first_day + skipped.size and skipped.size <= carry_limit
+    invariant ask.calls.size == skipped.size
+    invariant every i, skip in skipped {
+      skip.day_number() == first_day + i and ask(skip) returned true
+    }
+
+    invariant every ask(asked) returned _ { asked.day_number() < date.day_number() }
+    invariant ask never failed and were_closed(first_day, date.day_number() - 1)
+    decreases carry_limit - skipped.size
+
     if skipped.size == carry_limit {
       fail NoDeadline.no_open_day(first: plain_sum.date, last: date)
     }
@@ -68,6 +118,11 @@ pub fn deadline<E>(
   }
 
   Deadline { due: OfficeTime { date, clock: plain_sum.clock }, plain_sum, skipped }
+}
+
+// A claim can't name the calls of a function parameter, so the lookup is only called through this.
+fn ask<E>(date: Date, is_closed: readonly fn(Date) -> Bool fails E) -> Bool fails E {
+  is_closed(date)
 }
 
 // Returns the plain sum, which counts every hour whether or not the office is open. Returns none if
@@ -94,4 +149,12 @@ spec fn timeline(at: OfficeTime) -> Int {
 // The midnight that ends 9999-12-31.
 spec fn end_of_timeline() -> Int {
   (Date { year: 9999, month: 12, day: 31 }.day_number() + 1) * day_ms
+}
+
+// Whether the lookup has said that each date is closed, from one day number to another, including
+// both.
+spec fn were_closed(first_day: Int, last_day: Int) -> Bool {
+  every date: Date {
+    if first_day <= date.day_number() <= last_day { ask(date) returned true }
+  }
 }
