@@ -114,3 +114,10 @@ test "a lookup may consult a port, and is asked once about each day" with Closur
   expect Closures.is_closed.calls.map(call => call.args.date)
     == [day("2027-01-09"), day("2027-01-10"), day("2027-01-11")]
 }
+
+test "a deadline can carry from the first date to the last" {
+  last = day("9999-12-31")
+  found = deadline(at("0000-01-01", "09:00"), 0, Int.max_value(), date => date != last)
+  expect found.due == at("9999-12-31", "09:00")
+  expect found.skipped.size == 3_652_424 and found.skipped.last() == day("9999-12-30")
+}
