@@ -4,7 +4,7 @@
 must be proved
 
 import time { Date }
-import ./hour_periods { CarryLimit, Deadline, Hours, NoDeadline, OfficeTime, deadline }
+import ./hour_periods { CarryLimit, Deadline, Hours, OfficeTime, deadline }
 
 // States the rules for any fixed calendar, in terms of its closed days and not of the lookup's
 // calls.
