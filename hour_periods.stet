@@ -100,7 +100,11 @@ pub fn deadline<E>(
   var date = plain_sum.date, skipped = List<Date>()
   while ask(date, is_closed) {
     invariant date.day_number() == first_day + skipped.size and skipped.size <= carry_limit
+
+    // So far, the lookup has been asked about the skipped days and nothing else.
     invariant ask.calls.size == skipped.size
+
+    // Every day before `date` has been reported closed, and is in the list.
     invariant every i, skip in skipped {
       skip.day_number() == first_day + i and ask(skip) returned true
     }
