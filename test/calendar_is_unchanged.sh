@@ -1,0 +1,68 @@
+#!/bin/sh
+# Rule 6: computing a deadline never alters my calendar. The compiler keeps that rule, so a Stet test
+# can't try to break it. This imports the package as a user would, and keeps a calendar in each of
+# three places. A lookup that reads it has to compile, and one that changes it has to be refused.
+set -eu
+
+package=$PWD
+project=$(mktemp -d)
+trap 'rm -rf "$project"' EXIT
+cd "$project"
+head -n 1 "$package/package.stet" > package.stet
+stet add "$package" court/hour_periods > /dev/null
+
+# Checks a program whose lookup begins with the given statement, and prints its errors' codes.
+errors_for() {
+  cat > main.stet <<END
+import court/hour_periods { OfficeTime, deadline }
+import io
+import time { Date }
+
+port Calendar {
+  has(date: Date) readonly -> Bool
+  close(date: Date)
+}
+
+type Book { closed: Set<Date> }
+
+Book is Calendar {
+  fn has(self, date: Date) -> Bool { @closed.has(date) }
+  fn close(edit self, date: Date) { @closed.add(date) }
+}
+
+pub fn work_out(served: OfficeTime, edit closed: Set<Date>) {
+  with Calendar = Book { closed } {
+    _ = deadline(served, 72, 7, date => {
+      $1
+      false
+    })
+  }
+}
+END
+
+  if stet check main.stet > report 2>&1; then
+    echo none
+  else
+    sed -n 's/^main\.stet:[0-9:]* error: \([a-z-]*\):.*/\1/p' report | sort -u
+  fi
+}
+
+status=0
+expect_errors() {
+  if [ "$(errors_for "$2")" != "$1" ]; then
+    echo "A lookup that runs \`$2\` should have these errors: $1"
+    cat report
+    status=1
+  fi
+}
+
+expect_errors none               '_ = closed.has(date)'
+expect_errors capture-edited     'closed.add(date)'
+
+expect_errors none               '_ = Calendar.has(date)'
+expect_errors effect-not-allowed 'Calendar.close(date)'
+
+expect_errors none               '_ = io.read("closed.txt")'
+expect_errors effect-not-allowed 'io.save("closed.txt", "{date}")'
+
+exit $status
