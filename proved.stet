@@ -4,7 +4,7 @@
 must be proved
 
 import time { Date }
-import ./hour_periods { CarryLimit, Deadline, Hours, OfficeTime, deadline }
+import ./hour_periods { CarryLimit, Deadline, Hours, NoDeadline, OfficeTime, deadline }
 
 // States the rules for any fixed calendar, in terms of its closed days and not of the lookup's
 // calls.
@@ -44,20 +44,54 @@ pub fn by_calendar(
   deadline(start, hours, carry_limit, date => closed.has(date))
 }
 
-pub data Unavailable {}
+pub data Unavailable { reason: Int }
 
 // Stands for a lookup that may give any answer at any time, or fail.
 pub port Closures {
   is_closed(date: Date) readonly -> Bool fails Unavailable
 }
 
+// States the rules in terms of what the caller's own lookup was asked and what it said. The claims
+// on `deadline` only see `ask`, so they'd miss a call that went round it, or an answer it changed.
 pub fn by_any_answers(start: OfficeTime, hours: Hours, carry_limit: CarryLimit) -> Deadline {
+  spec first_day = start.date.day_number() + (start.clock.hour + hours) / 24
+
+  claim never panics
+  claim terminates
+
+  // It's asked about each day once, in order, and about none beyond the limit.
+  claim before Closures.is_closed(asked) {
+    asked.day_number() == first_day + Closures.is_closed.calls.size
+      and Closures.is_closed.calls.size <= carry_limit
+  }
+
+  // It isn't asked again once it has found an open day, or has failed.
+  claim before Closures.is_closed(_) {
+    Closures.is_closed never returned false and Closures.is_closed never failed
+  }
+
   claim if succeeds { Closures.is_closed(result.due.date) returned false }
   claim if succeeds {
     every date in result.skipped { Closures.is_closed(date) returned true }
   }
 
+  // This ties what `deadline` claims about `ask` to the lookup.
+  claim every date: Date {
+    hour_periods.ask(date) never returned true or Closures.is_closed(date) returned true
+  }
+
+  // Nobody is refused a deadline unless their lookup said that every date in reach was closed.
+  claim if fails NoDeadline(_) {
+    every date: Date {
+      if first_day <= date.day_number() <= first_day + carry_limit {
+        Closures.is_closed(date) returned true
+      }
+    }
+  }
+
+  // A failure of the lookup is never taken for an answer, and reaches the caller as it was.
   claim (fails Unavailable) == (Closures.is_closed failed _)
+  claim if fails Unavailable(why) { Closures.is_closed failed why }
 
   deadline(start, hours, carry_limit, date => Closures.is_closed(date))
 }
