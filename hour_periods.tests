@@ -1,3 +1,6 @@
+import sim
+import tasks
+
 fn day(text: Str) -> Date { Date.parse(text) else panic("a test's date is valid") }
 
 fn at(date: Str, clock: Str) -> OfficeTime {
@@ -113,6 +116,47 @@ test "a lookup may consult a port, and is asked once about each day" with Closur
   expect found.due == at("2027-01-11", "09:00")
   expect Closures.is_closed.calls.map(call => call.args.date)
     == [day("2027-01-09"), day("2027-01-10"), day("2027-01-11")]
+}
+
+// The lookups that the proofs use neither call `deadline` nor wait, so those two kinds are tested.
+
+test "a lookup may work out a deadline of its own" {
+  // The office also closes on the day that a Saturday holiday is observed.
+  holiday = at("2027-12-25", "00:00")
+  found = deadline(at("2027-12-22", "09:00"), 72, 3, date => {
+    is_weekend(date) or date == deadline(holiday, 0, 2, is_weekend).due.date
+  })
+
+  expect found.due == at("2027-12-28", "09:00")
+  expect found.skipped == [day("2027-12-25"), day("2027-12-26"), day("2027-12-27")]
+}
+
+port Registry {
+  is_closed(date: Date) readonly within 5s -> Bool
+}
+
+shared type SlowRegistry {}
+
+SlowRegistry is Registry {
+  fn is_closed(self, date: Date) -> Registry.is_closed {
+    Sim.delay(100)
+    :ok(is_weekend_or_holiday(date))
+  }
+}
+
+fn ask_registry(date: Date) -> Bool {
+  :ok(is_closed) = Registry.is_closed(date) else panic("the registry answers in time")
+  is_closed
+}
+
+test "a lookup may wait, while other deadlines are worked out" with Registry = SlowRegistry {} {
+  starts = [at("2027-01-06", "09:00"), at("2027-01-13", "10:00"), at("2027-01-11", "11:00")]
+  found = tasks.map(starts, start => deadline(start, 72, 7, ask_registry))
+  expect found.map(one => (one.due, one.skipped.size)) == [
+    (at("2027-01-11", "09:00"), 2),
+    (at("2027-01-19", "10:00"), 3),
+    (at("2027-01-14", "11:00"), 0),
+  ]
 }
 
 test "a deadline can carry from the first date to the last" {
