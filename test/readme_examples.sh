@@ -1,0 +1,37 @@
+#!/bin/sh
+# Tries README.md's two examples in a project that imports the package. The first has to print what
+# its comments say. The second has to be proved, and to be refused if its lookup forgets the holidays.
+set -eu
+
+package=$PWD
+project=$(mktemp -d)
+trap 'rm -rf "$project"' EXIT
+cd "$project"
+head -n 1 "$package/package.stet" > package.stet
+stet add "$package" court/hour_periods > /dev/null
+
+# Prints the README's Stet example that has the given number.
+example() {
+  awk -v wanted="$1" '
+    /^```$/ { inside = 0 }
+    inside && number == wanted
+    /^```stet$/ { inside = 1; number++ }
+  ' "$package/README.md"
+}
+
+example 1 > main.stet
+stet run main.stet > printed
+diff - printed <<END
+due 2027-01-19 16:30:00
+2027-01-16 is closed
+2027-01-17 is closed
+2027-01-18 is closed
+END
+
+example 2 > notice.stet
+stet prove notice.stet > report 2>&1 || true
+grep -q '^Proved  *2 claims' report && grep -q '^prove: .*passed' report || { cat report; exit 1; }
+
+example 2 | sed '/date =>/s/ or holidays.has(date)//' > notice.stet
+stet prove notice.stet > report 2>&1 || true
+grep -q '^notice.stet:5: this claim is false' report || { cat report; exit 1; }
