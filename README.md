@@ -47,7 +47,7 @@ It returns a `Deadline`, which has `due`, the `plain_sum` of the start and the h
 | Your lookup's own failure | The lookup fails, as it might for a year whose holidays it doesn't know. |
 
 ## What's proved
-**For any start and length,** the plain sum is exactly the start plus the hours, to the millisecond. `plus_hours` returns none only if that's after 9999-12-31.
+**For any start and length,** the plain sum is exactly the start plus the hours, to the millisecond. `plus_hours` returns none only if that's after 9999-12-31. Every date and clock time is accepted as a start, and so is every length and limit of 0 or more.
 
 **The rest depends on the lookup,** and Stet proves a function that takes one only for the lookups that it's given. So proved.stet gives `deadline` two that stand in for yours, with any start, length and limit.
 

@@ -3,8 +3,17 @@
 
 must be proved
 
-import time { Date }
+import time { Date, TimeOfDay }
 import ./hour_periods { CarryLimit, Deadline, Hours, NoDeadline, OfficeTime, deadline }
+
+// The other claims take their inputs in the package's own types, so they'd stay true if one of
+// those types came to turn away a real start, length or limit.
+pub fn from_plain_values(date: Date, clock: TimeOfDay, hours: Int, carry_limit: Int) -> Deadline {
+  require hours >= 0 and carry_limit >= 0
+  claim never panics
+
+  by_any_answers(OfficeTime { date, clock }, hours, carry_limit)
+}
 
 // States the rules for any fixed calendar, in terms of its closed days and not of the lookup's
 // calls.
