@@ -51,7 +51,7 @@ It returns a `Deadline`, which has `due`, the `plain_sum` of the start and the h
 
 **The rest depends on the lookup,** and Stet proves a function that takes one only for the lookups that it's given. So proved.stet gives `deadline` two that stand in for yours, with any start, length and limit.
 
-The first may give any answer each time that it's asked, or fail. For that one:
+Each time that it's asked, the first may wait for up to 5 seconds, and then give any answer or fail. For that one:
 - The deadline is the plain sum if the lookup said that its day is open. Otherwise it's the same clock time on the first later day that the lookup said is open. So it's never on a day reported closed, and never earlier than the plain sum.
 - `skipped` is exactly the days from the plain sum's up to the deadline's, in order, and the lookup reported each as closed.
 - A deadline never moves more days than the limit.
@@ -65,8 +65,8 @@ The second is any fixed set of closed days. For that one, the deadline is never 
 - **Your own lookup isn't in them.** `deadline` sees only a lookup's answers and failures, which is why the first stand-in is a good guide to yours. But that step is our reasoning, and not the prover's. Adding the package to your project proves nothing about your calls.
 - **They don't say that your lookup is right,** or that it ends or doesn't panic. If it forgets a holiday, a deadline can fall on that day.
 - **A day is open or closed as of when the lookup was asked.** A closure that's announced later needs a new call.
-- **Neither stand-in waits, or calls `deadline` itself.** Lookups that do are only tested.
-- **They assume** the standard library's claims, such as those about dates, and that memory and time don't run out.
+- **Neither stand-in calls `deadline` itself.** Lookups that do are only tested.
+- **They assume** the standard library's claims, such as those about dates, that memory and time don't run out, and that nothing is canceled.
 
 ### Proving it for your lookup
 Put claims on your own function that calls `deadline`. Your `stet prove` then proves them for that lookup, or refuses them, as it would here if the lookup left out the holidays.
@@ -93,7 +93,7 @@ It proves hour_periods.stet, proved.stet and the demo as separate programs, and 
 | "Not proved, since this program doesn't build their code", of five lines | These are the loop's invariants. Nothing in hour_periods.stet calls `deadline`, so that program has no lookup to prove them for. They're proved with proved.stet, and a false one fails the run. |
 | "only for the closures and arguments that this program passes" | The demo's proof of the ten claims on `deadline` covers just the demo's calls. proved.stet proves the same ten for the two stand-ins. |
 | "if the code that importers hand over keeps to it" | These claims count or look back at the questions that `deadline` asks. A lookup that called `deadline` would add questions of its own. |
-| "Assumed" | The first stand-in returns, and doesn't panic or deadlock. The functions that two of the claims call, such as `Set.has`, return. |
+| "Assumed" | The first stand-in returns, keeps to its time limit, and doesn't panic or deadlock. The functions that two of the claims call, such as `Set.has`, return. |
 
 ## What the compiler checks
 Computing a deadline never alters your calendar. That holds for every lookup, yours too, because the parameter is a `readonly fn` and the package itself uses no port. A lookup doesn't compile if it edits a variable that it captures, calls an operation that isn't `readonly`, or writes a file. It may still log, print, and use the clock and random numbers. If code outside Stet provides a `readonly` operation, the compiler takes its word.
@@ -104,7 +104,7 @@ No claim states this rule, so test/calendar_is_unchanged.sh checks that those th
 That `hours` and `carry_limit` aren't negative, where the compiler can't tell from your code. A negative one panics.
 
 ## What's only tested
-- Lookups that wait, or that call `deadline`.
+- Lookups that call `deadline`.
 - How times and failures are printed, the demo, and the two examples on this page.
 - That the date arithmetic agrees with a model that counts one hour at a time, with its own month lengths and leap years.
 

@@ -118,7 +118,7 @@ test "a lookup may consult a port, and is asked once about each day" with Closur
     == [day("2027-01-09"), day("2027-01-10"), day("2027-01-11")]
 }
 
-// The lookups that the proofs use neither call `deadline` nor wait, so those two kinds are tested.
+// No proof covers a lookup that calls `deadline`, so that kind is tested.
 
 test "a lookup may work out a deadline of its own" {
   // The office also closes on the day that a Saturday holiday is observed.

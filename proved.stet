@@ -3,6 +3,7 @@
 
 must be proved
 
+import cost
 import time { Date, TimeOfDay }
 import ./hour_periods { CarryLimit, Deadline, Hours, NoDeadline, OfficeTime, deadline }
 
@@ -55,8 +56,9 @@ pub fn by_calendar(
 
 pub data Unavailable { reason: Int }
 
-// Stands for a lookup that may give any answer at any time, or fail.
+// Stands for a lookup that may wait, and may give any answer at any time, or fail.
 pub port Closures {
+  wait() readonly within 5s
   is_closed(date: Date) readonly -> Bool fails Unavailable
 }
 
@@ -67,6 +69,10 @@ pub fn by_any_answers(start: OfficeTime, hours: Hours, carry_limit: CarryLimit) 
 
   claim never panics
   claim terminates
+
+  // To prove that a call which waits will end, Stet needs a limit on its waits. There are fewer
+  // than 4 million dates to ask about, and capping the count keeps the product from overflowing.
+  claim cost.wait_time() <= 5s * (min(carry_limit, 4_000_000) + 1)
 
   // It's asked about each day once, in order, and about none beyond the limit.
   claim before Closures.is_closed(asked) {
@@ -102,5 +108,8 @@ pub fn by_any_answers(start: OfficeTime, hours: Hours, carry_limit: CarryLimit) 
   claim (fails Unavailable) == (Closures.is_closed failed _)
   claim if fails Unavailable(why) { Closures.is_closed failed why }
 
-  deadline(start, hours, carry_limit, date => Closures.is_closed(date))
+  deadline(start, hours, carry_limit, date => {
+    _ = Closures.wait()
+    Closures.is_closed(date)
+  })
 }
