@@ -46,6 +46,8 @@ It returns a `Deadline`, which has `due`, the `plain_sum` of the start and the h
 | `NoDeadline.past_last_date` | The sum or the carry runs past 9999-12-31, the last day that a `Date` can hold. |
 | Your lookup's own failure | The lookup fails, as it might for a year whose holidays it doesn't know. |
 
+If your lookup calls `deadline` itself, catch that call's `NoDeadline` inside the lookup, and fail with a type of your own. Otherwise it's passed on as it is, and looks like a refusal of the deadline that you asked for, though it's about other dates.
+
 ## What's proved
 **For any start and length,** the plain sum is exactly the start plus the hours, to the millisecond. `plus_hours` returns none only if that's after 9999-12-31. Every date and clock time is accepted as a start, and so is every length and limit of 0 or more.
 

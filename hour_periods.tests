@@ -131,6 +131,14 @@ test "a lookup may work out a deadline of its own" {
   expect found.skipped == [day("2027-12-25"), day("2027-12-26"), day("2027-12-27")]
 }
 
+test "a lookup's own deadline that's refused fails the call with the lookup's dates" {
+  // The hours end on Thursday, December 23, which is open.
+  holiday = at("2027-12-25", "00:00")
+  expect deadline(at("2027-12-22", "09:00"), 24, 7, date => {
+    is_weekend(date) or date == deadline(holiday, 0, 1, is_weekend).due.date
+  }) fails NoDeadline.no_open_day(first: holiday.date, last: day("2027-12-26"))
+}
+
 port Registry {
   is_closed(date: Date) readonly within 5s -> Bool
 }
