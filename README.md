@@ -36,7 +36,7 @@ demo/main.stet also shows why each day was closed, and handles a failure. Run it
 | `start` | A date and a clock time in the office's standard time. It may be on a closed day. Daylight saving isn't applied, so convert a summer time first, and convert the answer back. |
 | `hours` | Whole hours, 0 or more. Check a number from outside with `Hours.of(n)`, since passing a negative one panics. |
 | `carry_limit` | How many days the deadline may move, 0 or more. Saturday to Monday is 2. `CarryLimit.of(n)` checks one. |
-| `is_closed` | Says whether a date is closed. It may read your data and call `readonly` operations. It's asked once about each day, in order, from the day that the hours end until one is open or the limit is reached. |
+| `is_closed` | Says whether a date is closed. It may read your data and files, and call operations that only read. It can't send an HTTP request, even a GET, so fetch a remote calendar before the call. It's asked once about each day, in order, from the day that the hours end until one is open or the limit is reached. |
 
 It returns a `Deadline`, which has `due`, the `plain_sum` of the start and the hours, and the `skipped` dates in order. A time of 00:00 belongs to the day that it begins (see NOTES.md). `start.plus_hours(hours)` gives the plain sum alone.
 
@@ -98,9 +98,9 @@ It proves hour_periods.stet, proved.stet and the demo as separate programs, and 
 | "Assumed" | The first stand-in returns, keeps to its time limit, and doesn't panic or deadlock. The functions that two of the claims call, such as `Set.has`, return. |
 
 ## What the compiler checks
-Computing a deadline never alters your calendar. That holds for every lookup, yours too, because the parameter is a `readonly fn` and the package itself uses no port. A lookup doesn't compile if it edits a variable that it captures, calls an operation that isn't `readonly`, or writes a file. It may still log, print, and use the clock and random numbers. If code outside Stet provides a `readonly` operation, the compiler takes its word.
+Computing a deadline never alters your calendar. That holds for every lookup, yours too, because the parameter is a `readonly fn` and the package itself uses no port. A lookup doesn't compile if it edits a variable that it captures, calls an operation whose provider changes anything (itself or through another port), or writes a file. The compiler goes by what your provider does, so one that only reads is allowed even if the operation doesn't say `readonly`. It may still log, print, and use the clock and random numbers. If code outside Stet provides a `readonly` operation, the compiler takes its word.
 
-No claim states this rule, so test/calendar_is_unchanged.sh checks that those three lookups are still refused.
+No claim states this rule, so test/calendar_is_unchanged.sh checks that those lookups are still refused.
 
 ## What's checked at run time
 That `hours` and `carry_limit` aren't negative, where the compiler can't tell from your code. A negative one panics.

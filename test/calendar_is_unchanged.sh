@@ -17,10 +17,24 @@ errors_for() {
 import court/hour_periods { OfficeTime, deadline }
 import io
 import time { Date }
+import web
 
 port Calendar {
   has(date: Date) readonly -> Bool
   close(date: Date)
+}
+
+// Neither operation says `readonly`, and neither method edits its provider.
+port Clerk {
+  look_up(date: Date) -> Bool
+  have_closed(date: Date)
+}
+
+type Desk {}
+
+Desk is Clerk {
+  fn look_up(self, date: Date) -> Bool { Calendar.has(date) }
+  fn have_closed(self, date: Date) { Calendar.close(date) }
 }
 
 type Book { closed: Set<Date> }
@@ -30,13 +44,22 @@ Book is Calendar {
   fn close(edit self, date: Date) { @closed.add(date) }
 }
 
-pub fn work_out(served: OfficeTime, edit closed: Set<Date>) {
+fn work_out(served: OfficeTime, edit closed: Set<Date>) {
   with Calendar = Book { closed } {
-    _ = deadline(served, 72, 7, date => {
-      $1
-      false
-    })
+    with Clerk = Desk {} {
+      _ = deadline(served, 72, 7, date => {
+        $1
+        false
+      })
+    }
   }
+}
+
+// Some calls are only judged once a whole program says who answers them.
+fn main() {
+  now = Clock.now()
+  var closed = Set<Date>()
+  work_out(OfficeTime { date: time.date(now), clock: time.time_of_day(now) }, edit closed)
 }
 END
 
@@ -62,7 +85,13 @@ expect_errors capture-edited     'closed.add(date)'
 expect_errors none               '_ = Calendar.has(date)'
 expect_errors effect-not-allowed 'Calendar.close(date)'
 
+expect_errors none               '_ = Clerk.look_up(date)'
+expect_errors effect-not-allowed 'Clerk.have_closed(date)'
+
 expect_errors none               '_ = io.read("closed.txt")'
 expect_errors effect-not-allowed 'io.save("closed.txt", "{date}")'
+
+# The compiler can't tell that a request only reads, so it refuses even this one.
+expect_errors effect-not-allowed '_ = web.get_text("https://holidays.example/closed")'
 
 exit $status
