@@ -53,13 +53,13 @@ If your lookup calls `deadline` itself, catch that call's `NoDeadline` inside th
 
 **The rest depends on the lookup,** and Stet proves a function that takes one only for the lookups that it's given. So proved.stet gives `deadline` two that stand in for yours, with any start, length and limit.
 
-Each time that it's asked, the first may wait for up to 5 seconds, and then give any answer or fail. For that one:
+Each time that it's asked, the first may wait for any length of time, and then give any answer or fail. For that one:
 - The deadline is the plain sum if the lookup said that its day is open. Otherwise it's the same clock time on the first later day that the lookup said is open. So it's never on a day reported closed, and never earlier than the plain sum.
 - `skipped` is exactly the days from the plain sum's up to the deadline's, in order, and the lookup reported each as closed.
 - A deadline never moves more days than the limit.
 - The lookup is asked about each day once, in order, and never beyond the limit, after an open day or after it has failed.
 - If the lookup fails, so does the call, with that same failure. Otherwise the call fails only if the lookup said that every date within the limit is closed, or if the plain sum is after 9999-12-31.
-- The call ends and doesn't panic, as long as the lookup ends and doesn't panic.
+- The call doesn't panic, as long as the lookup doesn't. It ends, as long as the lookup ends and doesn't wait.
 
 The second is any fixed set of closed days. For that one, the deadline is never on a day in the set, and every day that it passed over is in the set. The call ends, doesn't panic, and succeeds exactly when some date within the limit is open.
 
@@ -95,7 +95,7 @@ It proves hour_periods.stet, proved.stet and the demo as separate programs, and 
 | "Not proved, since this program doesn't build their code", of five lines | These are the loop's invariants. Nothing in hour_periods.stet calls `deadline`, so that program has no lookup to prove them for. They're proved with proved.stet, and a false one fails the run. |
 | "only for the closures and arguments that this program passes" | The demo's proof of the ten claims on `deadline` covers just the demo's calls. proved.stet proves the same ten for the two stand-ins. |
 | "if the code that importers hand over keeps to it" | These claims count or look back at the questions that `deadline` asks. A lookup that called `deadline` would add questions of its own. |
-| "Assumed" | The first stand-in returns, keeps to its time limit, and doesn't panic or deadlock. The functions that two of the claims call, such as `Set.has`, return. |
+| "Assumed" | The first stand-in returns, and doesn't panic or deadlock. The functions that two of the claims call, such as `Set.has`, return. |
 
 ## What the compiler checks
 Computing a deadline never alters your calendar. That holds for every lookup, yours too, because the parameter is a `readonly fn` and the package itself uses no port. A lookup doesn't compile if it edits a variable that it captures, calls an operation whose provider changes anything (itself or through another port), or writes a file. The compiler goes by what your provider does, so one that only reads is allowed even if the operation doesn't say `readonly`. It may still log, print, and use the clock and random numbers. If code outside Stet provides a `readonly` operation, the compiler takes its word.
@@ -106,7 +106,7 @@ No claim states this rule, so test/calendar_is_unchanged.sh checks that those lo
 That `hours` and `carry_limit` aren't negative, where the compiler can't tell from your code. A negative one panics.
 
 ## What's only tested
-- Lookups that call `deadline`.
+- Lookups that call `deadline`, and that a call ends when its lookup waits.
 - How times and failures are printed, the demo, and the two examples on this page.
 - That the date arithmetic agrees with a model that counts one hour at a time, with its own month lengths and leap years.
 

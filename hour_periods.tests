@@ -118,7 +118,7 @@ test "a lookup may consult a port, and is asked once about each day" with Closur
     == [day("2027-01-09"), day("2027-01-10"), day("2027-01-11")]
 }
 
-// No proof covers a lookup that calls `deadline`, so that kind is tested.
+// No proof covers a lookup that calls `deadline`, or shows that a call ends if its lookup waits.
 
 test "a lookup may work out a deadline of its own" {
   // The office also closes on the day that a Saturday holiday is observed.

@@ -3,7 +3,6 @@
 
 must be proved
 
-import cost
 import time { Date, TimeOfDay }
 import ./hour_periods { CarryLimit, Deadline, Hours, NoDeadline, OfficeTime, deadline }
 
@@ -58,7 +57,7 @@ pub data Unavailable { reason: Int }
 
 // Stands for a lookup that may wait, and may give any answer at any time, or fail.
 pub port Closures {
-  wait() readonly within 5s
+  wait() readonly within forever
   is_closed(date: Date) readonly -> Bool fails Unavailable
 }
 
@@ -68,11 +67,6 @@ pub fn by_any_answers(start: OfficeTime, hours: Hours, carry_limit: CarryLimit) 
   spec first_day = start.date.day_number() + (start.clock.hour + hours) / 24
 
   claim never panics
-  claim terminates
-
-  // To prove that a call which waits will end, Stet needs a limit on its waits. There are fewer
-  // than 4 million dates to ask about, and capping the count keeps the product from overflowing.
-  claim cost.wait_time() <= 5s * (min(carry_limit, 4_000_000) + 1)
 
   // It's asked about each day once, in order, and about none beyond the limit.
   claim before Closures.is_closed(asked) {
@@ -112,4 +106,12 @@ pub fn by_any_answers(start: OfficeTime, hours: Hours, carry_limit: CarryLimit) 
     _ = Closures.wait()
     Closures.is_closed(date)
   })
+}
+
+// A call whose waits have no limit can't be proved to end, so this leaves out the wait.
+pub fn without_waiting(start: OfficeTime, hours: Hours, carry_limit: CarryLimit) -> Deadline {
+  claim never panics
+  claim terminates
+
+  deadline(start, hours, carry_limit, date => Closures.is_closed(date))
 }
