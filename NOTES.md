@@ -1,13 +1,27 @@
 # Notes
 
 ## Open questions about the spec
-- **Which day does a period that ends at midnight end on?** 24 hours from Friday 00:00 end at Saturday 00:00. The last hour runs on Friday, which is open, so the spec wants the plain sum. But that is on Saturday, and the spec also says that a deadline is never on a closed day. We go by the date that the deadline shows: Saturday 00:00 carries to Monday 00:00, and Monday 00:00 stays, though its last hour ran on Sunday. The alternative is to read 00:00 as 24:00 of the day before. The first would then be due on Friday at 24:00, 48 hours earlier than we say, so a clerk in such an office who relied on us would be late. The second would carry to Monday at 24:00, a day later than we say.
-- **Should a lookup's failure be marked as the lookup's?** The spec doesn't mention a lookup that fails. We pass its failure on unchanged, so that callers catch their own type. But if the lookup calls `deadline` and that's refused, a clerk can be told that no day is open when their own day is. Wrapping the failure in a case of its own would tell the two apart, and every caller would have to unwrap it.
+None.
 
 ## Rules that must always hold
+They hold in standard time and on my office's clock. There, a day is a date on that clock, however long it is.
+
 1. Every hour counts, nights and weekends too. If the period ends on an open day, my deadline is exactly the start plus the hours.
-2. If it ends on a closed day, my deadline is the same clock time on the first open day after that.
+2. If it ends on a closed day, my deadline is the same clock time on the first open day after that. If my clock shows that time twice, it's the first. If my clock skips it, it's the moment of the jump, or the last millisecond before a jump that lands on a later date. If my clock skips that whole date, the call fails.
 3. My deadline is never on a closed day, and never earlier than the plain sum.
 4. I'm shown every day that was skipped, and my calendar said that each of them was closed.
 5. A deadline is never carried further than my limit. If no open day comes within it, the call fails.
 6. Computing a deadline never alters my calendar.
+7. 00:00 belongs to the day that it begins.
+8. If my lookup fails, I get its failure unchanged.
+9. A clock change never adds time to my period or takes any away: the plain sum is exactly my hours after the start.
+10. My start is never guessed. If my clock skips it, or shows it twice and I haven't said which I mean, the call fails before my lookup is asked anything.
+11. I'm shown every change of my clock's offset after the start, up to and including the deadline's moment, in order.
+12. In a zone whose clock never changes, both ways of asking give the same dates, times and failures.
+
+## Other rules
+These only arise with clock changes that a caller supplies.
+- If the clock goes back by more than a day, a carried time's first showing can be before the plain sum. Rule 3 wins, so the deadline is the first showing after the plain sum, or the jump if there's none.
+- If the clock shows a start three times or more, "second" means the second, and the later ones can't be chosen.
+- A time that the clock jumps over, and then goes back and shows, isn't skipped.
+- The call fails if the plain sum, or either side of a change that it has to list, is outside the dates 0000-01-01 to 9999-12-31.
