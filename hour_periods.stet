@@ -6,6 +6,9 @@ must be proved
 must not panic
 
 import time { Date, TimeOfDay }
+import zone { OffsetSeconds, Zone }
+
+part wall_clock
 
 // The length of a period. Use `Hours.of(n)` to check a number that someone typed.
 pub type Hours = Int where it >= 0
@@ -13,7 +16,8 @@ pub type Hours = Int where it >= 0
 // How many days a deadline may move. Saturday to Monday is 2, and 0 means that it can't move.
 pub type CarryLimit = Int where it >= 0
 
-// What the office's calendar and clock show in standard time, where every day has 24 hours.
+// What the office's calendar and clock show. `deadline` takes it as standard time, where every day
+// has 24 hours, and `wall_clock_deadline` as a time in the office's zone.
 pub data OfficeTime { date: Date, clock: TimeOfDay }
 
 OfficeTime is Ordered

@@ -1,5 +1,6 @@
 import sim
 import tasks
+import tzdata
 
 fn day(text: Str) -> Date { Date.parse(text) else panic("a test's date is valid") }
 
@@ -173,3 +174,67 @@ test "a deadline can carry from the first date to the last" {
   expect found.due == at("9999-12-31", "09:00")
   expect found.skipped.size == 3_652_424 and found.skipped.last() == day("9999-12-30")
 }
+
+// The rest count by the office's clock.
+
+fn named(name: Str) -> Zone { tzdata.load(name) else panic("a test's zone exists") }
+fn new_york() -> Zone { named("America/New_York") }
+fn utc(date: Str, clock: Str) -> Moment { at(date, clock).in_utc() }
+
+// Makes a zone that begins at UTC, and takes each offset from the moment beside it.
+fn own_zone(changes: [(Moment, Duration)]) -> Zone {
+  Zone.from_changes(
+    zone.Offset { seconds: 0, name: "" },
+    changes.map(
+      ((moment, offset)) => (moment, zone.Offset { seconds: offset.seconds(), name: "" })
+    ),
+  )
+}
+
+test "a start is a time that the clock shows once, or one of two that the caller chooses" {
+  showing: Showing? = each(none, :first, :second)
+  expect start_moment(new_york(), at("2027-03-14", "01:59:59.999"), showing)
+    == utc("2027-03-14", "06:59:59.999")
+
+  expect start_moment(new_york(), at("2027-03-14", "03:00"), showing) == utc("2027-03-14", "07:00")
+  expect start_moment(new_york(), at("2027-11-07", "02:00"), showing) == utc("2027-11-07", "07:00")
+  expect start_moment(new_york(), at("2027-03-14", "02:00"), showing) fails :no_such_time(_)
+
+  repeated = at("2027-11-07", "01:00")
+  expect start_moment(new_york(), repeated, none) fails :shown_twice(_)
+  expect start_moment(new_york(), repeated, :first) == utc("2027-11-07", "05:00")
+  expect start_moment(new_york(), repeated, :second) == utc("2027-11-07", "06:00")
+}
+
+test "the second showing of three is the second, and not the last" {
+  thrice = own_zone([(utc("2027-01-07", "02:00"), -1h), (utc("2027-01-07", "03:00"), -2h)])
+  expect start_moment(thrice, at("2027-01-07", "01:30"), :second) == utc("2027-01-07", "02:30")
+}
+
+test "a time that the clock jumps over, and then goes back and shows, is a start" {
+  undone = own_zone([(utc("2027-01-07", "02:00"), 1h), (utc("2027-01-07", "02:10"), 0h)])
+  expect start_moment(undone, at("2027-01-07", "02:30"), none) == utc("2027-01-07", "02:30")
+}
+
+test "times compare in their real order, whatever the clock shows" {
+  earlier = plain_sum_in(new_york(), utc("2027-11-07", "04:45"), 1)
+  later = plain_sum_in(new_york(), utc("2027-11-07", "04:15"), 2)
+  expect "{earlier}" == "2027-11-07 01:45:00 -04:00" and "{later}" == "2027-11-07 01:15:00 -05:00"
+  expect earlier < later and later.moment - earlier.moment == 30m
+}
+
+test offset_text {
+  0       => "+00:00"
+  -1800   => "-00:30"
+  20_700  => "+05:45"
+  -17_762 => "-04:56:02"
+  611_999 => "+169:59:59"
+}
+
+expect "{ClockProblem.no_such_time(at("2027-03-14", "02:30"))}"
+  == "there's no such time as 2027-03-14 02:30:00 on the office's clock"
+
+expect "{ClockProblem.shown_twice(at("2027-11-07", "01:30"))}"
+  == "the office's clock shows 2027-11-07 01:30:00 twice: is the first or the second meant?"
+
+expect "{ClockProblem.before_first_date}" == "the office's clock goes back to before 0000-01-01"

@@ -1,0 +1,93 @@
+// Counts by the clock on the office's wall, which may jump forward or go back.
+
+part of hour_periods
+
+// A moment, and what the office's clock shows then.
+pub data ZonedTime {
+  // This comes first, so that times compare in their real order.
+  moment: Moment,
+  date: Date,
+  clock: TimeOfDay,
+  // How far the clock is ahead of UTC, which is negative in New York.
+  offset_seconds: OffsetSeconds,
+}
+
+ZonedTime is Ordered
+
+ZonedTime is Shown {
+  fn text(self) -> Text { "{@date} {@clock} {offset_text(@offset_seconds)}" }
+}
+
+fn offset_text(offset: OffsetSeconds) -> Text {
+  sign = if offset < 0 { "-" } else { "+" }
+  seconds = offset.abs()
+  text = "{sign}{(seconds / 3600).zero_pad(2)}:{(seconds / 60 % 60).zero_pad(2)}"
+  if seconds % 60 == 0 { text } else { "{text}:{(seconds % 60).zero_pad(2)}" }
+}
+
+// Which is meant, of a time that the clock shows twice.
+pub type Showing = first | second
+
+pub type ClockProblem =
+  // The clock skips the start, or the whole of the date that the deadline carries to.
+  | no_such_time(OfficeTime)
+  // The clock shows the start twice, and the caller hasn't said which is meant.
+  | shown_twice(OfficeTime)
+  // The clock goes back to before 0000-01-01, the first day that a Date can hold.
+  | before_first_date
+
+ClockProblem is Shown {
+  fn text(self) -> Text {
+    match self {
+      :no_such_time(at) => "there's no such time as {at} on the office's clock"
+      :shown_twice(at) => "the office's clock shows {at} twice: is the first or the second meant?"
+      :before_first_date => "the office's clock goes back to before 0000-01-01"
+    }
+  }
+}
+
+fn plain_sum_in(time_zone: Zone, start: Moment, hours: Hours) -> ZonedTime {
+  // A Moment stops some 10,000 years after the last date, so a sum that's cut short still fails.
+  end = start + hours * 1h
+  zoned(end, time_zone.offset_at(end).seconds)
+}
+
+// Returns the moment that the caller means by `start`.
+fn start_moment(time_zone: Zone, start: OfficeTime, showing: Showing?) -> Moment {
+  first = next_showing(time_zone, start, from: start.in_utc() - max_offset)
+    else fail ClockProblem.no_such_time(start)
+
+  second = next_showing(time_zone, start, from: first + 1us) else return first
+  match showing else fail ClockProblem.shown_twice(start) {
+    :first => first
+    :second => second
+  }
+}
+
+// Returns the first moment at which the clock shows `at`, leaving out any before `from`.
+// `Zone.to_moment` won't do, since it only gives the first showing and the last.
+fn next_showing(time_zone: Zone, at: OfficeTime, from: Moment) -> Moment? {
+  var since = from
+  while since <= at.in_utc() + max_offset {
+    moment = at.in_utc() - time_zone.offset_at(since).seconds * 1s
+    change = time_zone.next_change(since)
+    if since <= moment and (change is not some(until) or moment < until) { return moment }
+    since = try change
+  }
+
+  none
+}
+
+// No zone's clock is further than this from UTC, since it's the limit of OffsetSeconds.
+const max_offset = 611_999s
+
+fn OfficeTime.in_utc(self) -> Moment { @date.at(@clock) }
+
+// Reads a clock that has this offset. `Zone.to_local` won't do, since it gives the nearest date in
+// place of one that a Date can't hold.
+fn zoned(moment: Moment, offset_seconds: OffsetSeconds) -> ZonedTime {
+  shown = moment + offset_seconds * 1s
+  if shown.ms() < time.min_millis { fail ClockProblem.before_first_date }
+  if shown.ms() > time.max_millis { fail NoDeadline.past_last_date }
+  ZonedTime { moment, date: time.date(shown), clock: time.time_of_day(shown), offset_seconds }
+}
