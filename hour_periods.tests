@@ -238,3 +238,171 @@ expect "{ClockProblem.shown_twice(at("2027-11-07", "01:30"))}"
   == "the office's clock shows 2027-11-07 01:30:00 twice: is the first or the second meant?"
 
 expect "{ClockProblem.before_first_date}" == "the office's clock goes back to before 0000-01-01"
+
+fn in_new_york(
+  start: OfficeTime,
+  hours: Hours,
+  is_closed: readonly fn(Date) -> Bool,
+  showing: Showing? = none,
+) -> WallClockDeadline {
+  wall_clock_deadline(start, hours, 7, new_york(), is_closed, showing)
+}
+
+fn is_friday_or_saturday(date: Date) -> Bool { date.weekday() is 5 | 6 }
+
+test "the hours are elapsed time, though the clock goes back" {
+  found = in_new_york(at("2027-11-05", "10:23"), 72, is_weekend)
+  expect "{found.due}" == "2027-11-08 09:23:00 -05:00"
+  expect found.due.moment == utc("2027-11-08", "14:23")
+  expect found.plain_sum == found.due and found.skipped.is_empty()
+}
+
+test "a carry keeps the time on the clock, and its limit counts dates" {
+  start = at("2027-03-10", "16:30")
+  found = wall_clock_deadline(start, 72, 2, new_york(), is_weekend)
+  expect "{found.plain_sum}" == "2027-03-13 16:30:00 -05:00"
+  expect "{found.due}" == "2027-03-15 16:30:00 -04:00"
+  expect found.due.moment - found.plain_sum.moment == 47h
+  expect found.skipped == [day("2027-03-13"), day("2027-03-14")]
+  expect wall_clock_deadline(start, 72, 1, new_york(), is_weekend) fails NoDeadline.no_open_day(
+    first: day("2027-03-13"),
+    last: day("2027-03-14"),
+  )
+
+  // These two dates take 49 hours.
+  autumn = wall_clock_deadline(at("2027-11-03", "16:30"), 72, 2, new_york(), is_weekend)
+  expect autumn.due.moment - autumn.plain_sum.moment == 49h
+}
+
+test "a summer deadline's day is the date on the office's clock, from 00:00 on" {
+  clock = each("00:30:00", "00:00:00")
+  found = in_new_york(at("2027-07-07", clock), 72, is_weekend)
+  expect "{found.plain_sum}" == "2027-07-10 {clock} -04:00"
+  expect "{found.due}" == "2027-07-12 {clock} -04:00"
+  expect found.skipped == [day("2027-07-10"), day("2027-07-11")]
+}
+
+test "a skipped or unclear start fails before the lookup is asked" with Closures = Weekends {} {
+  hours = each(24, Int.max_value())
+  skipped = at("2027-03-14", "02:30")
+  repeated = at("2027-11-07", "01:30")
+  expect in_new_york(
+    skipped,
+    hours,
+    date => Closures.is_closed(date),
+  ) fails ClockProblem.no_such_time(skipped)
+
+  expect in_new_york(
+    repeated,
+    hours,
+    date => Closures.is_closed(date),
+  ) fails ClockProblem.shown_twice(repeated)
+
+  expect Closures.is_closed never called
+}
+
+test "the caller says which showing of a repeated start is meant" {
+  first = in_new_york(at("2027-11-07", "01:30"), 24, is_weekend, :first)
+  second = in_new_york(at("2027-11-07", "01:30"), 24, is_weekend, :second)
+  expect "{first.due}" == "2027-11-08 00:30:00 -05:00"
+  expect "{second.due}" == "2027-11-08 01:30:00 -05:00"
+}
+
+test "a carried time that the clock skips is due at the jump" {
+  found = in_new_york(at("2027-03-11", "02:30"), 24, is_friday_or_saturday)
+  expect "{found.due}" == "2027-03-14 03:00:00 -04:00"
+  expect found.skipped == [day("2027-03-12"), day("2027-03-13")]
+}
+
+test "a carried time that the clock shows twice is due at the first" {
+  found = in_new_york(at("2027-11-04", "01:30"), 24, is_friday_or_saturday)
+  expect "{found.due}" == "2027-11-07 01:30:00 -04:00"
+  expect found.skipped == [day("2027-11-05"), day("2027-11-06")]
+}
+
+test "a plain sum on an open day is the deadline, even at a second showing" {
+  found = in_new_york(at("2027-11-06", "02:30"), 24, is_friday_or_saturday)
+  expect "{found.due}" == "2027-11-07 01:30:00 -05:00"
+  expect found.skipped.is_empty()
+}
+
+test "if the jump lands on a later date, the deadline is the last millisecond before it" {
+  start = at("2027-03-25", "23:30")
+  found = wall_clock_deadline(start, 24, 7, named("America/Nuuk"), date => date.weekday() is 5 | 7)
+  expect "{found.due}" == "2027-03-27 22:59:59.999 -02:00"
+  expect found.skipped == [day("2027-03-26")]
+}
+
+test "a change needn't be an hour" {
+  start = at("2027-10-01", "10:00")
+  found = wall_clock_deadline(start, 72, 7, named("Australia/Lord_Howe"), is_weekend)
+  expect "{found.due}" == "2027-10-04 10:30:00 +11:00"
+  expect found.skipped.is_empty()
+}
+
+test "a date that the clock skips fails the call if it's open, and counts if it's closed" {
+  apia = named("Pacific/Apia")
+  start = at("2011-12-28", "12:00")
+  expect wall_clock_deadline(
+    start,
+    24,
+    7,
+    apia,
+    date => date == day("2011-12-29"),
+  ) fails ClockProblem.no_such_time(at("2011-12-30", "12:00"))
+
+  found = wall_clock_deadline(start, 24, 2, apia, date => date.day < 31)
+  expect "{found.due}" == "2011-12-31 12:00:00 +14:00"
+  expect found.skipped == [day("2011-12-29"), day("2011-12-30")]
+}
+
+test "a carry never goes to a showing that's before the plain sum" {
+  // The clock goes back from Monday 12:00 to Saturday 06:00, so Monday 09:00 has been once already.
+  far_back = own_zone([(utc("2027-01-11", "12:00"), -54h)])
+  found = wall_clock_deadline(at("2027-01-08", "15:00"), 72, 7, far_back, is_weekend)
+  expect "{found.plain_sum}" == "2027-01-09 09:00:00 -54:00"
+  expect "{found.due}" == "2027-01-11 09:00:00 -54:00"
+}
+
+test "the first and last dates are those on the office's clock" {
+  // In UTC, this is in the year 10000.
+  late = at("9999-12-31", "22:30")
+  expect "{in_new_york(late, 1, _ => false).due}" == "9999-12-31 23:30:00 -05:00"
+  expect in_new_york(late, each(2, Int.max_value()), _ => false) fails NoDeadline.past_last_date
+  expect in_new_york(late, 1, _ => true) fails NoDeadline.past_last_date
+
+  early = at("0000-01-01", "00:00")
+  expect "{wall_clock_deadline(early, 0, 0, named("Asia/Tokyo"), _ => false).due}"
+    == "0000-01-01 00:00:00 +09:18:59"
+
+  back = own_zone([(utc("0000-01-01", "00:30"), -2h)])
+  expect wall_clock_deadline(
+    early,
+    1,
+    7,
+    back,
+    _ => false,
+    :first,
+  ) fails ClockProblem.before_first_date
+
+  // The jump lands in the year 10000, but the deadline is before it.
+  forward = own_zone([(utc("9999-12-31", "22:00"), 2h)])
+  found = wall_clock_deadline(at("9999-12-30", "23:00"), 0, 1, forward, date => date.day == 30)
+  expect "{found.due}" == "9999-12-31 21:59:59.999 +00:00"
+}
+
+test "on the office's clock, the lookup is asked once about each day" with Closures = Weekends {} {
+  _ = in_new_york(at("2027-03-10", "23:30"), 72, date => Closures.is_closed(date))
+  expect Closures.is_closed.calls.map(call => call.args.date)
+    == [day("2027-03-13"), day("2027-03-14"), day("2027-03-15")]
+}
+
+test "on the office's clock, a lookup's failure is passed on unchanged" {
+  expect wall_clock_deadline(
+    at("2027-12-29", "09:00"),
+    48,
+    7,
+    new_york(),
+    is_closed_in_2027,
+  ) fails UnknownYear { year: 2028 }
+}

@@ -25,6 +25,14 @@ fn offset_text(offset: OffsetSeconds) -> Text {
   if seconds % 60 == 0 { text } else { "{text}:{(seconds % 60).zero_pad(2)}" }
 }
 
+pub data WallClockDeadline {
+  due: ZonedTime,
+  // The start plus the hours, which is the same as `due` unless the deadline moved.
+  plain_sum: ZonedTime,
+  // The closed days that were passed over, in order from the day of the plain sum.
+  skipped: List<Date>,
+}
+
 // Which is meant, of a time that the clock shows twice.
 pub type Showing = first | second
 
@@ -46,10 +54,30 @@ ClockProblem is Shown {
   }
 }
 
+// Like `deadline`, but `start` and the answer are on the clock of `time_zone`. The hours are
+// elapsed time, whatever the clock does, and a deadline carries to the same time on the clock.
+//
+// If the clock shows `start` twice, `showing` has to say which is meant. Otherwise it's ignored.
+pub fn wall_clock_deadline<E>(
+  start: OfficeTime,
+  hours: Hours,
+  carry_limit: CarryLimit,
+  time_zone: Zone,
+  is_closed: readonly fn(Date) -> Bool fails E,
+  showing: Showing? = none,
+) -> WallClockDeadline fails NoDeadline | ClockProblem | E {
+  began = start_moment(time_zone, start, showing)
+  plain_sum = plain_sum_in(time_zone, began, hours)
+
+  // Carrying counts dates, so it finds the same open day as it would in standard time.
+  carried = deadline(plain_sum.office_time(), hours: 0, carry_limit, is_closed)
+  due = due_at(time_zone, carried.due, from: plain_sum.moment)
+  WallClockDeadline { due, plain_sum, skipped: carried.skipped }
+}
+
 fn plain_sum_in(time_zone: Zone, start: Moment, hours: Hours) -> ZonedTime {
   // A Moment stops some 10,000 years after the last date, so a sum that's cut short still fails.
-  end = start + hours * 1h
-  zoned(end, time_zone.offset_at(end).seconds)
+  on_clock(time_zone, start + hours * 1h)
 }
 
 // Returns the moment that the caller means by `start`.
@@ -62,6 +90,27 @@ fn start_moment(time_zone: Zone, start: OfficeTime, showing: Showing?) -> Moment
     :first => first
     :second => second
   }
+}
+
+// Returns the deadline for the time `at` on an open day. It looks no earlier than `from`, the plain
+// sum, which may itself be the second showing of `at`.
+fn due_at(time_zone: Zone, at: OfficeTime, from: Moment) -> ZonedTime {
+  if next_showing(time_zone, at, from) is some(moment) { return on_clock(time_zone, moment) }
+
+  jump = jump_over(time_zone, at, from)
+  if is_on(time_zone, jump, at.date) { return on_clock(time_zone, jump) }
+  if is_on(time_zone, jump - 1ms, at.date) { return on_clock(time_zone, jump - 1ms) }
+  fail ClockProblem.no_such_time(at)
+}
+
+// Returns the first moment, from `from` on, at which the clock is past a time that it skips.
+fn jump_over(time_zone: Zone, at: OfficeTime, from: Moment) -> Moment {
+  var moment = from
+  while reading(time_zone, moment) < at.in_utc() {
+    moment = time_zone.next_change(moment) else panic("a clock only skips a time by changing")
+  }
+
+  moment
 }
 
 // Returns the first moment at which the clock shows `at`, leaving out any before `from`.
@@ -82,6 +131,21 @@ fn next_showing(time_zone: Zone, at: OfficeTime, from: Moment) -> Moment? {
 const max_offset = 611_999s
 
 fn OfficeTime.in_utc(self) -> Moment { @date.at(@clock) }
+
+fn ZonedTime.office_time(self) -> OfficeTime { OfficeTime { date: @date, clock: @clock } }
+
+// What the clock shows at `moment`, as the moment at which UTC shows the same.
+fn reading(time_zone: Zone, moment: Moment) -> Moment {
+  moment + time_zone.offset_at(moment).seconds * 1s
+}
+
+fn is_on(time_zone: Zone, moment: Moment, date: Date) -> Bool {
+  date.start_of_day() <= reading(time_zone, moment) < date.start_of_day() + 24h
+}
+
+fn on_clock(time_zone: Zone, moment: Moment) -> ZonedTime {
+  zoned(moment, time_zone.offset_at(moment).seconds)
+}
 
 // Reads a clock that has this offset. `Zone.to_local` won't do, since it gives the nearest date in
 // place of one that a Date can't hold.
