@@ -250,11 +250,19 @@ fn in_new_york(
 
 fn is_friday_or_saturday(date: Date) -> Bool { date.weekday() is 5 | 6 }
 
+fn listed(found: WallClockDeadline) -> List<Text> {
+  found.changes.map(change => "{change.from} to {change.to}")
+}
+
+const spring_change = "2027-03-14 02:00:00 -05:00 to 2027-03-14 03:00:00 -04:00"
+const autumn_change = "2027-11-07 02:00:00 -04:00 to 2027-11-07 01:00:00 -05:00"
+
 test "the hours are elapsed time, though the clock goes back" {
   found = in_new_york(at("2027-11-05", "10:23"), 72, is_weekend)
   expect "{found.due}" == "2027-11-08 09:23:00 -05:00"
   expect found.due.moment == utc("2027-11-08", "14:23")
   expect found.plain_sum == found.due and found.skipped.is_empty()
+  expect listed(found) == [autumn_change]
 }
 
 test "a carry keeps the time on the clock, and its limit counts dates" {
@@ -264,6 +272,7 @@ test "a carry keeps the time on the clock, and its limit counts dates" {
   expect "{found.due}" == "2027-03-15 16:30:00 -04:00"
   expect found.due.moment - found.plain_sum.moment == 47h
   expect found.skipped == [day("2027-03-13"), day("2027-03-14")]
+  expect listed(found) == [spring_change]
   expect wall_clock_deadline(start, 72, 1, new_york(), is_weekend) fails NoDeadline.no_open_day(
     first: day("2027-03-13"),
     last: day("2027-03-14"),
@@ -280,6 +289,7 @@ test "a summer deadline's day is the date on the office's clock, from 00:00 on" 
   expect "{found.plain_sum}" == "2027-07-10 {clock} -04:00"
   expect "{found.due}" == "2027-07-12 {clock} -04:00"
   expect found.skipped == [day("2027-07-10"), day("2027-07-11")]
+  expect found.changes.is_empty()
 }
 
 test "a skipped or unclear start fails before the lookup is asked" with Closures = Weekends {} {
@@ -306,24 +316,28 @@ test "the caller says which showing of a repeated start is meant" {
   second = in_new_york(at("2027-11-07", "01:30"), 24, is_weekend, :second)
   expect "{first.due}" == "2027-11-08 00:30:00 -05:00"
   expect "{second.due}" == "2027-11-08 01:30:00 -05:00"
+  expect listed(first) == [autumn_change] and second.changes.is_empty()
 }
 
 test "a carried time that the clock skips is due at the jump" {
   found = in_new_york(at("2027-03-11", "02:30"), 24, is_friday_or_saturday)
   expect "{found.due}" == "2027-03-14 03:00:00 -04:00"
   expect found.skipped == [day("2027-03-12"), day("2027-03-13")]
+  expect listed(found) == [spring_change]
 }
 
 test "a carried time that the clock shows twice is due at the first" {
   found = in_new_york(at("2027-11-04", "01:30"), 24, is_friday_or_saturday)
   expect "{found.due}" == "2027-11-07 01:30:00 -04:00"
   expect found.skipped == [day("2027-11-05"), day("2027-11-06")]
+  expect found.changes.is_empty()
 }
 
 test "a plain sum on an open day is the deadline, even at a second showing" {
   found = in_new_york(at("2027-11-06", "02:30"), 24, is_friday_or_saturday)
   expect "{found.due}" == "2027-11-07 01:30:00 -05:00"
   expect found.skipped.is_empty()
+  expect listed(found) == [autumn_change]
 }
 
 test "if the jump lands on a later date, the deadline is the last millisecond before it" {
@@ -331,6 +345,7 @@ test "if the jump lands on a later date, the deadline is the last millisecond be
   found = wall_clock_deadline(start, 24, 7, named("America/Nuuk"), date => date.weekday() is 5 | 7)
   expect "{found.due}" == "2027-03-27 22:59:59.999 -02:00"
   expect found.skipped == [day("2027-03-26")]
+  expect found.changes.is_empty()
 }
 
 test "a change needn't be an hour" {
@@ -338,6 +353,7 @@ test "a change needn't be an hour" {
   found = wall_clock_deadline(start, 72, 7, named("Australia/Lord_Howe"), is_weekend)
   expect "{found.due}" == "2027-10-04 10:30:00 +11:00"
   expect found.skipped.is_empty()
+  expect listed(found) == ["2027-10-03 02:00:00 +10:30 to 2027-10-03 02:30:00 +11:00"]
 }
 
 test "a date that the clock skips fails the call if it's open, and counts if it's closed" {
@@ -405,4 +421,42 @@ test "on the office's clock, a lookup's failure is passed on unchanged" {
     new_york(),
     is_closed_in_2027,
   ) fails UnknownYear { year: 2028 }
+}
+
+test "a change at the start isn't listed, and one at the deadline is" {
+  found = in_new_york(at("2027-03-14", "03:00"), 5711, _ => false)
+  expect "{found.due}" == "2027-11-07 01:00:00 -05:00"
+  expect listed(found) == [autumn_change]
+}
+
+test "changes that cancel out are both listed, in order" {
+  found = in_new_york(at("2027-01-07", "09:00"), 365 * 24, is_weekend)
+  expect listed(found) == [spring_change, autumn_change]
+}
+
+test "a change of the zone's name alone isn't listed" {
+  // Eastern War Time became Eastern Peace Time.
+  expect new_york().next_change(utc("1945-08-13", "00:00")) == utc("1945-08-14", "23:00")
+  expect in_new_york(at("1945-08-13", "09:00"), 72, is_weekend).changes.is_empty()
+}
+
+test "a change that can't be written with dates fails the call" {
+  // The clock goes back from the midnight that ends the last date.
+  back = own_zone([(utc("9999-12-31", "23:00") + 1h, -1h)])
+  expect wall_clock_deadline(
+    at("9999-12-31", "22:30"),
+    2,
+    0,
+    back,
+    _ => false,
+  ) fails NoDeadline.past_last_date
+}
+
+test "on the office's clock, a deadline can carry from the first date to the last" {
+  last = day("9999-12-31")
+  start = at("0000-01-01", "09:00")
+  found = wall_clock_deadline(start, 0, Int.max_value(), new_york(), date => date != last)
+  expect "{found.due}" == "9999-12-31 09:00:00 -05:00"
+  expect found.skipped.size == 3_652_424
+  expect found.changes.count(change => change.to.date.year >= 2027) == 2 * (10_000 - 2027)
 }

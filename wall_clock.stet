@@ -31,7 +31,12 @@ pub data WallClockDeadline {
   plain_sum: ZonedTime,
   // The closed days that were passed over, in order from the day of the plain sum.
   skipped: List<Date>,
+  // Each change of offset after the start, up to and including the moment that's due, in order.
+  changes: List<ClockChange>,
 }
+
+// `from` and `to` are the same moment, at the old offset and at the new one.
+pub data ClockChange { from: ZonedTime, to: ZonedTime }
 
 // Which is meant, of a time that the clock shows twice.
 pub type Showing = first | second
@@ -72,7 +77,8 @@ pub fn wall_clock_deadline<E>(
   // Carrying counts dates, so it finds the same open day as it would in standard time.
   carried = deadline(plain_sum.office_time(), hours: 0, carry_limit, is_closed)
   due = due_at(time_zone, carried.due, from: plain_sum.moment)
-  WallClockDeadline { due, plain_sum, skipped: carried.skipped }
+  changes = changes_between(time_zone, after: began, through: due.moment)
+  WallClockDeadline { due, plain_sum, skipped: carried.skipped, changes }
 }
 
 fn plain_sum_in(time_zone: Zone, start: Moment, hours: Hours) -> ZonedTime {
@@ -125,6 +131,21 @@ fn next_showing(time_zone: Zone, at: OfficeTime, from: Moment) -> Moment? {
   }
 
   none
+}
+
+fn changes_between(time_zone: Zone, after: Moment, through: Moment) -> List<ClockChange> {
+  var changes = List<ClockChange>(), since = after
+  while time_zone.next_change(since) is some(moment) and moment <= through {
+    // A zone also changes when it's only renamed, which does nothing to the clock.
+    before = time_zone.offset_at(since).seconds
+    if time_zone.offset_at(moment).seconds != before {
+      changes.push(ClockChange { from: zoned(moment, before), to: on_clock(time_zone, moment) })
+    }
+
+    since = moment
+  }
+
+  changes
 }
 
 // No zone's clock is further than this from UTC, since it's the limit of OffsetSeconds.
