@@ -4,7 +4,11 @@
 must be proved
 
 import time { Date, TimeOfDay }
-import ./hour_periods { CarryLimit, Deadline, Hours, NoDeadline, OfficeTime, deadline }
+import zone { Zone }
+import ./hour_periods {
+  CarryLimit, Deadline, Hours, NoDeadline, OfficeTime, Showing, WallClockDeadline, deadline,
+  wall_clock_deadline,
+}
 
 // The other claims take their inputs in the package's own types, so they'd stay true if one of
 // those types came to turn away a real start, length or limit.
@@ -114,4 +118,60 @@ pub fn without_waiting(start: OfficeTime, hours: Hours, carry_limit: CarryLimit)
   claim terminates
 
   deadline(start, hours, carry_limit, date => Closures.is_closed(date))
+}
+
+// The rest do the same for the office's wall clock, in any zone.
+
+pub fn wall_clock_by_any_answers(
+  start: OfficeTime,
+  hours: Hours,
+  carry_limit: CarryLimit,
+  time_zone: Zone,
+  showing: Showing?,
+) -> WallClockDeadline {
+  claim never panics
+
+  // It isn't asked again once it has found an open day, or has failed.
+  claim before Closures.is_closed(_) {
+    Closures.is_closed never returned false and Closures.is_closed never failed
+  }
+
+  claim if succeeds { Closures.is_closed(result.due.date) returned false }
+  claim if succeeds {
+    every date in result.skipped { Closures.is_closed(date) returned true }
+  }
+
+  // These tie what `wall_clock_deadline` claims about `ask` to the lookup.
+  claim Closures.is_closed.calls.size == hour_periods.ask.calls.size
+  claim every date: Date {
+    hour_periods.ask(date) never returned true or Closures.is_closed(date) returned true
+  }
+
+  claim (fails Unavailable) == (Closures.is_closed failed _)
+  claim if fails Unavailable(why) { Closures.is_closed failed why }
+
+  wall_clock_deadline(start, hours, carry_limit, time_zone, date => {
+    _ = Closures.wait()
+    Closures.is_closed(date)
+  }, showing)
+}
+
+pub fn wall_clock_without_waiting(
+  start: OfficeTime,
+  hours: Hours,
+  carry_limit: CarryLimit,
+  time_zone: Zone,
+  showing: Showing?,
+) -> WallClockDeadline {
+  claim never panics
+  claim terminates
+
+  wall_clock_deadline(
+    start,
+    hours,
+    carry_limit,
+    time_zone,
+    date => Closures.is_closed(date),
+    showing,
+  )
 }

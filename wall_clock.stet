@@ -71,23 +71,119 @@ pub fn wall_clock_deadline<E>(
   is_closed: readonly fn(Date) -> Bool fails E,
   showing: Showing? = none,
 ) -> WallClockDeadline fails NoDeadline | ClockProblem | E {
+  // `start_moment` has claims of its own, which say what these mean.
+  spec is_known = start_moment(time_zone, start, showing) succeeds
+  spec meant = start_moment(time_zone, start, showing) catch _ { start.in_utc() }
+  spec end = meant + hours * 1h
+  spec first_day = shown_day(time_zone, end)
+
+  // The plain sum is exactly the hours after the start, and each time is what the clock shows.
+  claim if succeeds {
+    result.plain_sum.moment.micros() == meant.micros() + hours * hour_ms * 1000
+  }
+
+  claim if succeeds {
+    is_true(time_zone, result.plain_sum) and is_true(time_zone, result.due)
+  }
+
+  claim if succeeds {
+    are_the_changes(time_zone, meant, result.due.moment, result.changes)
+  }
+
+  // The skipped days leave none out, and the lookup said that each was closed.
+  claim if succeeds {
+    time.days_between(result.plain_sum.date, result.due.date) == result.skipped.size
+      and result.skipped.size <= carry_limit
+  }
+
+  claim if succeeds {
+    every i, skip in result.skipped {
+      skip.day_number() == first_day + i and ask(skip) returned true
+    }
+  }
+
+  claim if succeeds {
+    ask(result.due.date) returned false and ask(result.due.date) never returned true
+  }
+
+  claim if succeeds { result.due.moment >= result.plain_sum.moment }
+  claim if succeeds and result.skipped.is_empty() { result.due == result.plain_sum }
+  claim if succeeds {
+    is_due(
+      time_zone,
+      OfficeTime { date: result.due.date, clock: result.plain_sum.clock },
+      result.plain_sum.moment,
+      result.due.moment,
+    )
+  }
+
+  // It asks nothing unless it knows the start. Then it asks about each day once, in order.
+  claim if not is_known {
+    ask never called
+      and (fails ClockProblem.no_such_time(start) or fails ClockProblem.shown_twice(start))
+  }
+
+  claim before ask(asked) {
+    asked.day_number() == first_day + ask.calls.size and ask.calls.size <= carry_limit
+  }
+
+  // Each of its own failures has the cause that it names.
+  claim (succeeds or fails NoDeadline or fails ClockProblem) == (ask never failed)
+  claim (fails ClockProblem.shown_twice(_)) == (showing is none and is_repeated(time_zone, start))
+  claim if fails ClockProblem.no_such_time(at) {
+    is_skipped(time_zone, start)
+      or (were_closed(first_day, at.date.day_number() - 1)
+        and ask(at.date) returned false
+        and shown(time_zone, end) == (first_day * day_ms + at.clock.ms_since_midnight()) * 1000
+        and skips_date(time_zone, at, end))
+  }
+
+  claim if fails NoDeadline.no_open_day(first, last) {
+    first.day_number() == first_day
+      and last.day_number() == first_day + carry_limit
+      and were_closed(first_day, first_day + carry_limit)
+  }
+
+  claim if fails NoDeadline.past_last_date {
+    changes_outside_dates(time_zone, meant)
+      or (were_closed(first_day, first_day + carry_limit)
+        and (first_day + carry_limit) * day_ms >= end_of_timeline())
+  }
+
+  claim if fails ClockProblem.before_first_date {
+    changes_outside_dates(time_zone, meant) or first_day * day_ms < time.min_millis
+  }
+
   began = start_moment(time_zone, start, showing)
   plain_sum = plain_sum_in(time_zone, began, hours)
 
   // Carrying counts dates, so it finds the same open day as it would in standard time.
   carried = deadline(plain_sum.office_time(), hours: 0, carry_limit, is_closed)
+  prove plain_sum.date.day_number() == first_day
+  prove were_closed(first_day, carried.due.date.day_number() - 1)
   due = due_at(time_zone, carried.due, from: plain_sum.moment)
   changes = changes_between(time_zone, after: began, through: due.moment)
   WallClockDeadline { due, plain_sum, skipped: carried.skipped, changes }
 }
 
 fn plain_sum_in(time_zone: Zone, start: Moment, hours: Hours) -> ZonedTime {
+  claim if succeeds {
+    result.moment.micros() == start.micros() + hours * hour_ms * 1000 and is_true(time_zone, result)
+  }
+
   // A Moment stops some 10,000 years after the last date, so a sum that's cut short still fails.
   on_clock(time_zone, start + hours * 1h)
 }
 
 // Returns the moment that the caller means by `start`.
 fn start_moment(time_zone: Zone, start: OfficeTime, showing: Showing?) -> Moment {
+  claim fails
+    == (is_skipped(time_zone, start) or (showing is none and is_repeated(time_zone, start)))
+  claim if succeeds { is_meant(time_zone, start, showing, result) }
+  claim (fails ClockProblem.no_such_time(start)) == is_skipped(time_zone, start)
+  claim (fails ClockProblem.shown_twice(start))
+    == (showing is none and is_repeated(time_zone, start))
+
   first = next_showing(time_zone, start, from: start.in_utc() - max_offset)
     else fail ClockProblem.no_such_time(start)
 
@@ -101,18 +197,41 @@ fn start_moment(time_zone: Zone, start: OfficeTime, showing: Showing?) -> Moment
 // Returns the deadline for the time `at` on an open day. It looks no earlier than `from`, the plain
 // sum, which may itself be the second showing of `at`.
 fn due_at(time_zone: Zone, at: OfficeTime, from: Moment) -> ZonedTime {
+  proved require shown(time_zone, from) <= timeline(at) * 1000 and from.micros() % 1000 == 0
+  claim if succeeds {
+    is_true(time_zone, result) and result.date == at.date and from <= result.moment
+  }
+
+  claim if succeeds { is_due(time_zone, at, from, result.moment) }
+  claim if fails {
+    fails ClockProblem.no_such_time(at) and skips_date(time_zone, at, from)
+  }
+
   if next_showing(time_zone, at, from) is some(moment) { return on_clock(time_zone, moment) }
 
   jump = jump_over(time_zone, at, from)
   if is_on(time_zone, jump, at.date) { return on_clock(time_zone, jump) }
-  if is_on(time_zone, jump - 1ms, at.date) { return on_clock(time_zone, jump - 1ms) }
+
+  just_before = (jump - 1us).round_down(1ms)
+  if is_on(time_zone, just_before, at.date) { return on_clock(time_zone, just_before) }
   fail ClockProblem.no_such_time(at)
 }
 
 // Returns the first moment, from `from` on, at which the clock is past a time that it skips.
 fn jump_over(time_zone: Zone, at: OfficeTime, from: Moment) -> Moment {
+  proved require never_shows(time_zone, at, from)
+  claim is_jump(time_zone, at, from, result)
+
   var moment = from
   while reading(time_zone, moment) < at.in_utc() {
+    invariant from <= moment and every t: Moment {
+      if from <= t < moment { shown(time_zone, t) < timeline(at) * 1000 }
+    }
+
+    decreases (1 << 59) - moment.micros()
+
+    // With no further change, the clock would show `at` at this moment.
+    prove not shows(time_zone, at.in_utc() - time_zone.offset_at(moment).seconds * 1s, at)
     moment = time_zone.next_change(moment) else panic("a clock only skips a time by changing")
   }
 
@@ -122,8 +241,19 @@ fn jump_over(time_zone: Zone, at: OfficeTime, from: Moment) -> Moment {
 // Returns the first moment at which the clock shows `at`, leaving out any before `from`.
 // `Zone.to_moment` won't do, since it only gives the first showing and the last.
 fn next_showing(time_zone: Zone, at: OfficeTime, from: Moment) -> Moment? {
+  claim match result {
+    some(moment) => is_first_showing(time_zone, at, from, moment)
+    none => never_shows(time_zone, at, from)
+  }
+
   var since = from
   while since <= at.in_utc() + max_offset {
+    invariant from <= since and every t: Moment {
+      if from <= t < since { not shows(time_zone, t, at) }
+    }
+
+    decreases (1 << 59) - since.micros()
+
     moment = at.in_utc() - time_zone.offset_at(since).seconds * 1s
     change = time_zone.next_change(since)
     if since <= moment and (change is not some(until) or moment < until) { return moment }
@@ -134,8 +264,18 @@ fn next_showing(time_zone: Zone, at: OfficeTime, from: Moment) -> Moment? {
 }
 
 fn changes_between(time_zone: Zone, after: Moment, through: Moment) -> List<ClockChange> {
+  claim if succeeds { are_the_changes(time_zone, after, through, result) }
+  claim if fails {
+    (fails NoDeadline.past_last_date or fails ClockProblem.before_first_date)
+      and changes_outside_dates(time_zone, after)
+  }
+
   var changes = List<ClockChange>(), since = after
   while time_zone.next_change(since) is some(moment) and moment <= through {
+    invariant since == after or after < since <= through
+    invariant are_the_changes(time_zone, after, since, changes)
+    decreases (1 << 59) - since.micros()
+
     // A zone also changes when it's only renamed, which does nothing to the clock.
     before = time_zone.offset_at(since).seconds
     if time_zone.offset_at(moment).seconds != before {
@@ -171,8 +311,155 @@ fn on_clock(time_zone: Zone, moment: Moment) -> ZonedTime {
 // Reads a clock that has this offset. `Zone.to_local` won't do, since it gives the nearest date in
 // place of one that a Date can't hold.
 fn zoned(moment: Moment, offset_seconds: OffsetSeconds) -> ZonedTime {
-  shown = moment + offset_seconds * 1s
-  if shown.ms() < time.min_millis { fail ClockProblem.before_first_date }
-  if shown.ms() > time.max_millis { fail NoDeadline.past_last_date }
-  ZonedTime { moment, date: time.date(shown), clock: time.time_of_day(shown), offset_seconds }
+  spec ms = moment.ms() + offset_seconds * 1000
+
+  claim if succeeds {
+    result.moment == moment and result.offset_seconds == offset_seconds and adds_up(result)
+  }
+
+  claim (fails ClockProblem.before_first_date) == (ms < time.min_millis)
+  claim (fails NoDeadline.past_last_date) == (ms >= end_of_timeline())
+
+  in_utc = moment + offset_seconds * 1s
+  if in_utc.ms() < time.min_millis { fail ClockProblem.before_first_date }
+  if in_utc.ms() > time.max_millis { fail NoDeadline.past_last_date }
+  ZonedTime { moment, date: time.date(in_utc), clock: time.time_of_day(in_utc), offset_seconds }
+}
+
+// The claims know a zone only by its offset at each moment.
+
+spec fn offset(time_zone: Zone, moment: Moment) -> Int { time_zone.offset_at(moment).seconds }
+
+// What the clock shows, in microseconds along the timeline.
+spec fn shown(time_zone: Zone, moment: Moment) -> Int {
+  moment.micros() + offset(time_zone, moment) * 1_000_000
+}
+
+spec fn shows(time_zone: Zone, moment: Moment, at: OfficeTime) -> Bool {
+  shown(time_zone, moment) == timeline(at) * 1000
+}
+
+// Whether the date and the clock are the moment plus the offset.
+spec fn adds_up(at: ZonedTime) -> Bool {
+  at.date.day_number() * day_ms + at.clock.ms_since_midnight()
+    == at.moment.ms() + at.offset_seconds * 1000
+}
+
+// Whether this is what the zone's clock shows at that moment.
+spec fn is_true(time_zone: Zone, at: ZonedTime) -> Bool {
+  adds_up(at) and at.offset_seconds == offset(time_zone, at.moment)
+}
+
+spec fn is_skipped(time_zone: Zone, at: OfficeTime) -> Bool {
+  every t: Moment { not shows(time_zone, t, at) }
+}
+
+spec fn is_repeated(time_zone: Zone, at: OfficeTime) -> Bool {
+  any first: Moment {
+    shows(time_zone, first, at)
+      and any second: Moment { first < second and shows(time_zone, second, at) }
+  }
+}
+
+spec fn is_meant(time_zone: Zone, start: OfficeTime, showing: Showing?, moment: Moment) -> Bool {
+  shows(time_zone, moment, start) and match showing {
+    none => every t: Moment {
+      if shows(time_zone, t, start) { t == moment }
+    }
+    some(:first) => every t: Moment {
+      if shows(time_zone, t, start) { moment <= t }
+    }
+    some(:second) => (every t: Moment {
+      if shows(time_zone, t, start) { t == moment }
+    })
+      or any first: Moment {
+        first < moment and shows(time_zone, first, start) and every t: Moment {
+          if t < moment and shows(time_zone, t, start) { t == first }
+        }
+      }
+  }
+}
+
+spec fn never_shows(time_zone: Zone, at: OfficeTime, from: Moment) -> Bool {
+  every t: Moment {
+    if from <= t { not shows(time_zone, t, at) }
+  }
+}
+
+spec fn is_first_showing(time_zone: Zone, at: OfficeTime, from: Moment, moment: Moment) -> Bool {
+  from <= moment and shows(time_zone, moment, at) and every t: Moment {
+    if from <= t < moment { not shows(time_zone, t, at) }
+  }
+}
+
+// Whether the clock is first past `at` at this moment.
+spec fn is_jump(time_zone: Zone, at: OfficeTime, from: Moment, moment: Moment) -> Bool {
+  from <= moment and shown(time_zone, moment) > timeline(at) * 1000 and every t: Moment {
+    if from <= t < moment { shown(time_zone, t) < timeline(at) * 1000 }
+  }
+}
+
+spec fn shown_day(time_zone: Zone, moment: Moment) -> Int {
+  shown(time_zone, moment).floor_div(day_ms * 1000)
+}
+
+// Rule 2: whether a deadline that carries to `at`, from a plain sum at `from`, is due at `due`.
+spec fn is_due(time_zone: Zone, at: OfficeTime, from: Moment, due: Moment) -> Bool {
+  is_first_showing(time_zone, at, from, due)
+    or (never_shows(time_zone, at, from) and any jump: Moment {
+      is_jump(time_zone, at, from, jump)
+        and if shown_day(time_zone, jump) == at.date.day_number() {
+          due == jump
+        } else {
+          due.micros() % 1000 == 0 and 0 < jump.micros() - due.micros() <= 1000
+        }
+    })
+}
+
+// Whether the clock passes `at` by a jump from an earlier date to a later one.
+spec fn skips_date(time_zone: Zone, at: OfficeTime, from: Moment) -> Bool {
+  never_shows(time_zone, at, from) and any jump: Moment {
+    is_jump(time_zone, at, from, jump)
+      and shown_day(time_zone, (jump - 1us).round_down(1ms))
+        < at.date.day_number()
+        < shown_day(time_zone, jump)
+  }
+}
+
+spec fn changes_at(time_zone: Zone, moment: Moment) -> Bool {
+  offset(time_zone, moment) != offset(time_zone, moment - 1us)
+}
+
+// Whether a later change takes the clock from or to a date that a Date can't hold.
+spec fn changes_outside_dates(time_zone: Zone, after: Moment) -> Bool {
+  any t: Moment {
+    after < t
+      and changes_at(time_zone, t)
+      and not (has_date(t.ms() + offset(time_zone, t) * 1000)
+        and has_date(t.ms() + offset(time_zone, t - 1us) * 1000))
+  }
+}
+
+spec fn has_date(ms: Int) -> Bool { time.min_millis <= ms < end_of_timeline() }
+
+spec fn are_the_changes(
+  time_zone: Zone,
+  after: Moment,
+  through: Moment,
+  changes: [ClockChange],
+) -> Bool {
+  (every change in changes {
+    after < change.to.moment <= through
+      and changes_at(time_zone, change.to.moment)
+      and is_true(time_zone, change.to)
+      and adds_up(change.from)
+      and change.from.moment == change.to.moment
+      and change.from.offset_seconds == offset(time_zone, change.to.moment - 1us)
+  })
+    and (every i in 1..changes.size { changes[i - 1].to.moment < changes[i].to.moment })
+    and every t: Moment {
+      if after < t <= through and changes_at(time_zone, t) {
+        any change in changes { change.to.moment == t }
+      }
+    }
 }
