@@ -1,13 +1,13 @@
 // This file is only here for its proofs, and the package's users can't import it. The claims on
-// `deadline` are proved for the lookups that it's given here.
+// `deadline` and `wall_clock_deadline` are proved for the lookups that they're given here.
 
 must be proved
 
 import time { Date, TimeOfDay }
-import zone { Zone }
+import zone { LocalTime, Zone }
 import ./hour_periods {
-  CarryLimit, Deadline, Hours, NoDeadline, OfficeTime, Showing, WallClockDeadline, deadline,
-  wall_clock_deadline,
+  CarryLimit, ClockProblem, Deadline, Hours, NoDeadline, OfficeTime, Showing, WallClockDeadline,
+  deadline, wall_clock_deadline,
 }
 
 // The other claims take their inputs in the package's own types, so they'd stay true if one of
@@ -173,5 +173,124 @@ pub fn wall_clock_without_waiting(
     time_zone,
     date => Closures.is_closed(date),
     showing,
+  )
+}
+
+// States what must never happen to a clerk, in the zone library's terms and not the package's.
+pub fn wall_clock_by_calendar(
+  start: OfficeTime,
+  hours: Hours,
+  carry_limit: CarryLimit,
+  time_zone: Zone,
+  showing: Showing?,
+  closed: Set<Date>,
+) -> WallClockDeadline {
+  // Nobody is told to file on a closed day, or before their hours are up.
+  claim if succeeds { not closed.has(result.due.date) }
+  claim if succeeds {
+    any began: Moment {
+      time_zone.shows(began, LocalTime { date: start.date, time: start.clock })
+        and result.due.moment.micros() - began.micros() >= hours * 3_600_000_000
+    }
+  }
+
+  // Nobody is given longer than the first time that their clock shows the hour that's due.
+  claim if succeeds {
+    every t: Moment {
+      if result.plain_sum.moment <= t < result.due.moment {
+        not time_zone.shows(t, LocalTime { date: result.due.date, time: result.plain_sum.clock })
+      }
+    }
+  }
+
+  claim every hour_periods.ask(date) returned answer { answer == closed.has(date) }
+
+  wall_clock_deadline(start, hours, carry_limit, time_zone, date => closed.has(date), showing)
+}
+
+pub type Outcome = found(Deadline) | refused(NoDeadline) | clock_problem
+
+// Asks both ways. In a zone whose clock never changes, they give the same dates, times and
+// failures, unless the lookup fails or changes its answer.
+pub fn both_ways(
+  start: OfficeTime,
+  hours: Hours,
+  carry_limit: CarryLimit,
+  time_zone: Zone,
+  showing: Showing?,
+) -> (Outcome, Outcome) {
+  spec offset = time_zone.offset_at(Moment.epoch()).seconds
+  spec never_changes = every t: Moment { time_zone.offset_at(t).seconds == offset }
+
+  claim if succeeds and never_changes and every date: Date {
+    hour_periods.ask(date) never returned true or hour_periods.ask(date) never returned false
+  } {
+    result.0 == result.1
+  }
+
+  spec began = start.date.at(start.clock) - offset * 1s
+  prove if never_changes {
+    time_zone.shows(began, LocalTime { date: start.date, time: start.clock })
+  }
+
+  standard = Outcome.found(
+    deadline(start, hours, carry_limit, date => Closures.is_closed(date))
+  ) catch NoDeadline(why) {
+    :refused(why)
+  }
+
+  found = wall_clock_deadline(
+    start,
+    hours,
+    carry_limit,
+    time_zone,
+    date => Closures.is_closed(date),
+    showing,
+  ) catch why {
+    match why {
+      NoDeadline(refusal) => return (standard, :refused(refusal))
+      ClockProblem(_) => return (standard, :clock_problem)
+      Unavailable(failure) => fail failure
+    }
+  }
+
+  spec is_steady = never_changes and every date: Date {
+    hour_periods.ask(date) never returned true or hour_periods.ask(date) never returned false
+  }
+
+  prove if never_changes {
+    found.plain_sum.moment.micros() == began.micros() + hours * 3_600_000_000
+  }
+
+  prove if never_changes {
+    found.plain_sum.date.day_number() == start.date.day_number() + (start.clock.hour + hours) / 24
+  }
+
+  prove if never_changes { found.due.clock == found.plain_sum.clock }
+  prove if is_steady { standard is :found(_) }
+  prove if is_steady and standard is :found(other) { other.plain_sum.date == found.plain_sum.date }
+  prove if is_steady and standard is :found(other) {
+    other.plain_sum.clock == found.plain_sum.clock
+  }
+
+  prove if is_steady and standard is :found(other) and other.skipped.size < found.skipped.size {
+    found.skipped[other.skipped.size] == other.due.date
+  }
+
+  prove if is_steady and standard is :found(other) and other.skipped.size > found.skipped.size {
+    other.skipped[found.skipped.size] == found.due.date
+  }
+
+  prove if is_steady and standard is :found(other) { other.skipped.size == found.skipped.size }
+  prove if is_steady and standard is :found(other) { other.due.date == found.due.date }
+  prove if is_steady and standard is :found(other) { other.skipped == found.skipped }
+
+  (
+    standard,
+    :found(Deadline {
+      due: OfficeTime { date: found.due.date, clock: found.due.clock },
+      plain_sum: OfficeTime { date: found.plain_sum.date, clock: found.plain_sum.clock },
+      skipped: found.skipped,
+    }),
   )
 }
