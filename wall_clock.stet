@@ -223,18 +223,21 @@ fn jump_over(time_zone: Zone, at: OfficeTime, from: Moment) -> Moment {
   claim is_jump(time_zone, at, from, result)
 
   var moment = from
-  while reading(time_zone, moment) < at.in_utc() {
+  while reading(time_zone, moment) < at.in_utc() and time_zone.next_change(moment) is some(change) {
     invariant from <= moment and every t: Moment {
       if from <= t < moment { shown(time_zone, t) < timeline(at) * 1000 }
     }
 
     decreases (1 << 59) - moment.micros()
 
-    // With no further change, the clock would show `at` at this moment.
+    // At this offset the clock would come to show `at`, so the change must come first.
     prove not shows(time_zone, at.in_utc() - time_zone.offset_at(moment).seconds * 1s, at)
-    moment = time_zone.next_change(moment) else panic("a clock only skips a time by changing")
+    moment = change
   }
 
+  // For the same reason, the changes can't have run out before the clock was past `at`.
+  spec would_show = at.in_utc() - time_zone.offset_at(moment).seconds * 1s
+  prove would_show < moment or not shows(time_zone, would_show, at)
   moment
 }
 
