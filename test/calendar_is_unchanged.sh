@@ -11,13 +11,15 @@ cd "$project"
 head -n 1 "$package/package.stet" > package.stet
 stet add "$package" court/hour_periods > /dev/null
 
-# Checks a program whose lookup begins with the given statement, and prints its errors' codes.
+# Checks a program that makes $call with a lookup that begins with the given statement, and prints
+# its errors' codes.
 errors_for() {
   cat > main.stet <<END
-import court/hour_periods { OfficeTime, deadline }
+import court/hour_periods { OfficeTime }
 import io
 import time { Date }
 import web
+import zone
 
 port Calendar {
   has(date: Date) readonly -> Bool
@@ -47,7 +49,7 @@ Book is Calendar {
 fn work_out(served: OfficeTime, edit closed: Set<Date>) {
   with Calendar = Book { closed } {
     with Clerk = Desk {} {
-      _ = deadline(served, 72, 7, date => {
+      _ = hour_periods.$call, date => {
         $1
         false
       })
@@ -72,11 +74,13 @@ END
 
 status=0
 expect_errors() {
-  if [ "$(errors_for "$2")" != "$1" ]; then
-    echo "A lookup that runs \`$2\` should have these errors: $1"
-    cat report
-    status=1
-  fi
+  for call in 'deadline(served, 72, 7' 'wall_clock_deadline(served, 72, 7, zone.Zone.new_utc()'; do
+    if [ "$(errors_for "$2")" != "$1" ]; then
+      echo "In \`$call, …)\`, a lookup that runs \`$2\` should have these errors: $1"
+      cat report
+      status=1
+    fi
+  done
 }
 
 expect_errors none               '_ = closed.has(date)'
