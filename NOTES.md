@@ -24,4 +24,5 @@ These only arise with clock changes that a caller supplies.
 - If the clock goes back by more than a day, a carried time's first showing can be before the plain sum. Rule 3 wins, so the deadline is the first showing after the plain sum, or the jump if there's none.
 - If the clock shows a start three times or more, "second" means the second, and the later ones can't be chosen.
 - A time that the clock jumps over, and then goes back and shows, isn't skipped.
+- If a carried time is lost in a jump over its whole date, the call fails even if another change lets the clock show part of that date.
 - The call fails if the plain sum, or either side of a change that it has to list, is outside the dates 0000-01-01 to 9999-12-31.

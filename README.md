@@ -1,6 +1,6 @@
 # hour_periods
 
-A Stet package for periods that are stated in hours, such as a notice due 72 hours after service. It counts every hour, including nights and weekends. A deadline that lands on a closed day carries to the same time on the next open day, and comes with the days that it skipped.
+A Stet package for periods that are stated in hours, such as a notice due 72 hours after service. It counts every hour, including nights and weekends. A deadline that lands on a closed day carries to the same time on the next open day, and comes with the days that it skipped. `deadline` counts in standard time, and `wall_clock_deadline` counts [by the office's clock](#by-the-offices-clock), through summer time.
 
 Add it to a project, under a scope of your choice:
 
@@ -26,19 +26,21 @@ fn main() {
 }
 ```
 
-demo/main.stet also shows why each day was closed, and handles a failure. Run it with `stet run demo/main.stet`.
+demo/main.stet also shows why each day was closed, handles a failure, and explains deadlines that cross a clock change. Run it with `stet run demo/main.stet`.
 
 ## The call
 `deadline(start, hours, carry_limit, is_closed)` takes:
 
 | | |
 |-|-|
-| `start` | A date and a clock time in the office's standard time. It may be on a closed day. Daylight saving isn't applied, so convert a summer time first, and convert the answer back. |
+| `start` | A date and a clock time in the office's standard time. It may be on a closed day. Daylight saving isn't applied, so if your clocks change, use `wall_clock_deadline`. |
 | `hours` | Whole hours, 0 or more. Check a number from outside with `Hours.of(n)`, since passing a negative one panics. |
 | `carry_limit` | How many days the deadline may move, 0 or more. Saturday to Monday is 2. `CarryLimit.of(n)` checks one. |
 | `is_closed` | Says whether a date is closed. It may read your data and files, and call operations that only read. It can't send an HTTP request, even a GET, so fetch a remote calendar before the call. It's asked once about each day, in order, from the day that the hours end until one is open or the limit is reached. |
 
-It returns a `Deadline`, which has `due`, the `plain_sum` of the start and the hours, and the `skipped` dates in order. A time of 00:00 belongs to the day that it begins (see NOTES.md). `start.plus_hours(hours)` gives the plain sum alone.
+It returns a `Deadline`, which has `due`, the `plain_sum` of the start and the hours, and the `skipped` dates in order. `start.plus_hours(hours)` gives the plain sum alone.
+
+**00:00 belongs to the day that it begins,** in both ways of asking. So 24 hours from Friday 00:00 end on Saturday, and carry to Monday 00:00. If your office reads 00:00 as 24:00 of the day before, don't rely on this package for a period that ends at midnight. Your deadline would be Friday 24:00, and you'd be 48 hours late.
 
 | It fails with | When |
 |-|-|
@@ -47,6 +49,59 @@ It returns a `Deadline`, which has `due`, the `plain_sum` of the start and the h
 | Your lookup's own failure | The lookup fails, as it might for a year whose holidays it doesn't know. |
 
 If your lookup calls `deadline` itself, catch that call's `NoDeadline` inside the lookup, and fail with a type of your own. Otherwise it's passed on as it is, and looks like a refusal of the deadline that you asked for, though it's about other dates.
+
+## By the office's clock
+```stet
+import court/hour_periods { OfficeTime, wall_clock_deadline }
+import time { Date, TimeOfDay }
+import tzdata
+
+fn main() {
+  new_york = tzdata.load("America/New_York") else panic("that's a zone")
+  served = OfficeTime {
+    date: Date { year: 2027, month: 11, day: 5 },
+    clock: TimeOfDay { hour: 10, minute: 23, second: 0, ms: 0 },
+  }
+
+  found = wall_clock_deadline(served, 72, 7, new_york, date => date.weekday() >= 6)
+
+  Console.print("due {found.due}")  // due 2027-11-08 09:23:00 -05:00
+  for change in found.changes {
+    // 2027-11-07 02:00:00 -04:00 became 2027-11-07 01:00:00 -05:00
+    Console.print("{change.from} became {change.to}")
+  }
+}
+```
+
+`wall_clock_deadline(start, hours, carry_limit, time_zone, is_closed, showing)` takes the hours, the limit and the lookup as `deadline` does, and:
+
+| | |
+|-|-|
+| `start` | A date and a time as the office's clock shows them. |
+| `time_zone` | A `zone.Zone`. `tzdata.load(name)` gives a named one, and `Zone.from_changes(first_offset, changes)` makes one from your own changes, which may be of any number of seconds. |
+| `showing` | `:first` or `:second`, for a start that the clock shows twice. It may be left out, and is ignored for any other start. |
+
+**Keeping the zone up to date is your job.** Governments change their clocks, and an old zone gives a wrong deadline with no error. `tzdata` is a copy that's built into your program (`tzdata.version` says which), so rebuild with a newer one when the rules change. The last of your own changes stays in force forever, so list them as far ahead as any deadline can fall.
+
+The plain sum is exactly the hours of elapsed time after the start. If its date on the clock is open, it's the deadline. Otherwise the deadline carries to the same time on the clock, and the limit counts dates, however long they are.
+
+| If on the open day the clock | The deadline is |
+|-|-|
+| Shows that time twice | The first. |
+| Skips that time | The moment of the jump, so 02:30 becomes 03:00. |
+| Skips that time, and lands on a later date | The last millisecond before the jump. |
+
+It returns a `WallClockDeadline`, which has `due`, `plain_sum` and `skipped`, and `changes`. Those are the changes of offset after the start, up to and including the deadline's moment, in order, each with the time that the clock went `from` and `to`. Every time is a `ZonedTime`, with a `date`, a `clock`, its `offset_seconds` from UTC and its exact `moment`. Times compare in their real order. One moment at two offsets is two unequal times, so compare `moment`s across zones.
+
+It fails as `deadline` does, going by the dates on the office's clock, and also:
+
+| It fails with | When |
+|-|-|
+| `ClockProblem.no_such_time(at)` | The clock skips the start, or the whole of the open day that the deadline carries to. |
+| `ClockProblem.shown_twice(at)` | The clock shows the start twice, and there's no `showing`. Ask which is meant, and call again. |
+| `ClockProblem.before_first_date` | A change of your own takes the clock back to before 0000-01-01. |
+
+A start is refused before the lookup is asked anything. NOTES.md has the rules for stranger clocks, such as one that goes back by more than a day.
 
 ## What's proved
 **For any start and length,** the plain sum is exactly the start plus the hours, to the millisecond. `plus_hours` returns none only if that's after 9999-12-31. Every date and clock time is accepted as a start, and so is every length and limit of 0 or more.
@@ -63,12 +118,23 @@ Each time that it's asked, the first may wait for any length of time, and then g
 
 The second is any fixed set of closed days. For that one, the deadline is never on a day in the set, and every day that it passed over is in the set. The call ends, doesn't panic, and succeeds exactly when some date within the limit is open.
 
+### On the office's clock
+These are proved for any zone, start, length and limit, with the same two stand-ins:
+- The start is the moment at which the clock shows it, or the showing that you chose. If there's none, or you had to choose and didn't, the call fails in the way that says so, and the lookup is asked nothing.
+- The plain sum is exactly the hours after that moment. Its date, clock and offset are the zone's at its moment, and so are the deadline's.
+- The deadline is on the first date from the plain sum's that the lookup said is open, within the limit, and is never earlier than the plain sum. It's the plain sum if nothing was skipped. Otherwise it's the first showing of the same time after the plain sum, or if there's none, the jump or the millisecond before it, as in the table above.
+- What's said above about `skipped`, how the lookup is asked, its failures, panics and ending holds here too, for the first stand-in.
+- `changes` has every change of offset after the start and up to the deadline, in order, with the right times, and nothing else.
+- Once it has a start, the call fails only if the lookup does, every date within the limit is closed, the clock jumps over the whole of the open day, or the plain sum or a later change of the zone is outside the years 0 to 9999.
+- In a zone whose clock never changes, both ways give the same dates, times and refusals, for a lookup that doesn't wait, fail or change its answer about a day.
+
 ### Where the proofs stop
 - **Your own lookup isn't in them.** `deadline` sees only a lookup's answers and failures, which is why the first stand-in is a good guide to yours. But that step is our reasoning, and not the prover's. Adding the package to your project proves nothing about your calls.
 - **They don't say that your lookup is right,** or that it ends or doesn't panic. If it forgets a holiday, a deadline can fall on that day.
+- **They don't say that your zone is right,** or up to date. They take its offsets as given.
 - **A day is open or closed as of when the lookup was asked.** A closure that's announced later needs a new call.
 - **Neither stand-in calls `deadline` itself.** Lookups that do are only tested.
-- **They assume** the standard library's claims, such as those about dates, that memory and time don't run out, and that nothing is canceled.
+- **They assume** the standard library's claims, such as those about dates and zones, that memory and time don't run out, and that nothing is canceled.
 
 ### Proving it for your lookup
 Put claims on your own function that calls `deadline`. Your `stet prove` then proves them for that lookup, or refuses them, as it would here if the lookup left out the holidays.
@@ -92,8 +158,8 @@ It proves hour_periods.stet, proved.stet and the demo as separate programs, and 
 
 | It says | That means |
 |-|-|
-| "Not proved, since this program doesn't build their code", of five lines | These are the loop's invariants. Nothing in hour_periods.stet calls `deadline`, so that program has no lookup to prove them for. They're proved with proved.stet, and a false one fails the run. |
-| "only for the closures and arguments that this program passes" | The demo's proof of the ten claims on `deadline` covers just the demo's calls. proved.stet proves the same ten for the two stand-ins. |
+| "Not proved, since this program doesn't build their code", of seven lines | These are the invariants of `deadline`'s loop, and two steps in `wall_clock_deadline`. The package alone has no lookup to prove them for. They're proved with proved.stet, and a false one fails the run. |
+| "only for the closures and arguments that this program passes" | The demo's proof of the claims on `deadline` and `wall_clock_deadline` covers just the demo's calls. proved.stet proves the same claims for the two stand-ins. |
 | "if the code that importers hand over keeps to it" | These claims count or look back at the questions that `deadline` asks. A lookup that called `deadline` would add questions of its own. |
 | "Assumed" | The first stand-in returns, and doesn't panic or deadlock. The functions that two of the claims call, such as `Set.has`, return. |
 
@@ -107,7 +173,8 @@ That `hours` and `carry_limit` aren't negative, where the compiler can't tell fr
 
 ## What's only tested
 - Lookups that call `deadline`, and that a call ends when its lookup waits.
-- How times and failures are printed, the demo, and the two examples on this page.
+- How times and failures are printed, that a `ZonedTime` compares by its moment, the demo, and the three examples on this page.
+- The answers in named zones, such as America/New_York, and that the answers in made-up zones agree with a model that looks at the clock every half hour.
 - That the date arithmetic agrees with a model that counts one hour at a time, with its own month lengths and leap years.
 
 `stet test --scripts` runs all the tests.
