@@ -1,10 +1,11 @@
 # Notes
 
 ## Open questions about the spec
-None.
+- **What if rounding up lands on a closed day?** The ticket would round Friday 23:30 to Saturday 00:00, but rules 3 and 7 forbid that. For now it carries on to Monday 00:00, which keeps those rules and the ticket's own. An office that reads it as Friday 24:00 would be 48 hours late.
+- **Does rounding past midnight use up a day of the limit?** For now it doesn't, since only passing over a closed day is a carry. So with a limit of 0, Thursday 23:30 rounds to Friday 00:00, a date later than the plain sum's.
 
 ## Rules that must always hold
-They hold in standard time and on my office's clock. There, a day is a date on that clock, however long it is.
+They hold in standard time and on my office's clock. There, a day is a date on that clock, however long it is. Rules 1 and 2 give the deadline before any rounding.
 
 1. Every hour counts, nights and weekends too. If the period ends on an open day, my deadline is exactly the start plus the hours.
 2. If it ends on a closed day, my deadline is the same clock time on the first open day after that. If my clock shows that time twice, it's the first. If my clock skips it, it's the moment of the jump, or the last millisecond before a jump that lands on a later date. If my clock skips that whole date, the call fails.
@@ -18,8 +19,16 @@ They hold in standard time and on my office's clock. There, a day is a date on t
 10. My start is never guessed. If my clock skips it, or shows it twice and I haven't said which I mean, the call fails before my lookup is asked anything.
 11. I'm shown every change of my clock's offset after the start, up to and including the deadline's moment, in order.
 12. In a zone whose clock never changes, both ways of asking give the same dates, times and failures.
+13. When I ask for rounding, my deadline is on a whole hour of my office's clock. It's the first from the unrounded deadline on, unless that's on a closed day. Then it carries to the first whole hour of the next open day, and both carries share my limit.
+14. Rounding never makes my deadline earlier, and never changes the plain sum.
+15. A call that fails without rounding fails in the same way with it.
+16. Nothing is rounded unless I ask.
 
 ## Other rules
+These only arise when a deadline is rounded across a rare change of the clock.
+- If the clock goes back over midnight, the next whole hour can be on an earlier date. That's the deadline if the date is open. Otherwise rounding goes on from the first whole hour that's back on the unrounded deadline's date or a later one, and the earlier date isn't added to the skipped days or counted against the limit.
+- Rounding passes over a date on which the clock shows no whole hour, and doesn't fail. That date is only listed and counted if a carry reached it and it's closed.
+
 These only arise with clock changes that a caller supplies.
 - If the clock goes back by more than a day, a carried time's first showing can be before the plain sum. Rule 3 wins, so the deadline is the first showing after the plain sum, or the jump if there's none.
 - If the clock shows a start three times or more, "second" means the second, and the later ones can't be chosen.
