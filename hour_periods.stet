@@ -101,7 +101,19 @@ pub fn deadline<E>(
   }
 
   plain_sum = start.plus_hours(hours) else fail NoDeadline.past_last_date
-  var date = plain_sum.date, skipped = List<Date>()
+  (date, skipped) = first_open_day(plain_sum.date, carry_limit, is_closed)
+  Deadline { due: OfficeTime { date, clock: plain_sum.clock }, plain_sum, skipped }
+}
+
+// Returns the first open day from `from` on, and the closed days before it.
+fn first_open_day<E>(
+  from: Date,
+  carry_limit: CarryLimit,
+  is_closed: readonly fn(Date) -> Bool fails E,
+) -> (Date, List<Date>) fails NoDeadline | E {
+  spec first_day = from.day_number()
+
+  var date = from, skipped = List<Date>()
   while ask(date, is_closed) {
     invariant date.day_number() == first_day + skipped.size and skipped.size <= carry_limit
 
@@ -117,15 +129,13 @@ pub fn deadline<E>(
     invariant ask never failed and were_closed(first_day, date.day_number() - 1)
     decreases carry_limit - skipped.size
 
-    if skipped.size == carry_limit {
-      fail NoDeadline.no_open_day(first: plain_sum.date, last: date)
-    }
+    if skipped.size == carry_limit { fail NoDeadline.no_open_day(first: from, last: date) }
 
     skipped.push(date)
     date = date.plus_days(1) else fail NoDeadline.past_last_date
   }
 
-  Deadline { due: OfficeTime { date, clock: plain_sum.clock }, plain_sum, skipped }
+  (date, skipped)
 }
 
 // A claim can't name the calls of a function parameter, so the lookup is only called through this.
