@@ -13,7 +13,8 @@ part wall_clock
 // The length of a period. Use `Hours.of(n)` to check a number that someone typed.
 pub type Hours = Int where it >= 0
 
-// How many days a deadline may move. Saturday to Monday is 2, and 0 means that it can't move.
+// How many closed days a deadline may pass over. Saturday to Monday is 2, and 0 means that it can't
+// carry.
 pub type CarryLimit = Int where it >= 0
 
 // What the office's calendar and clock show. `deadline` takes it as standard time, where every day
@@ -28,14 +29,15 @@ OfficeTime is Shown {
 
 pub data Deadline {
   due: OfficeTime,
-  // The start plus the hours, which is the same as `due` unless the deadline moved.
+  // The start plus the hours, which is the same as `due` unless that was carried or rounded.
   plain_sum: OfficeTime,
   // The closed days that were passed over, in order from the day of the plain sum.
   skipped: List<Date>,
 }
 
 pub type NoDeadline =
-  // The plain sum fell on `first`, and every day was closed up to the carry limit, at `last`.
+  // The plain sum, or the rounded deadline, fell on `first`, and every day was closed up to the
+  // carry limit, at `last`.
   | no_open_day(first: Date, last: Date)
   // The deadline would be after 9999-12-31, the last day that a Date can hold.
   | past_last_date
@@ -54,24 +56,43 @@ NoDeadline is Shown {
 //
 // `is_closed` is asked once about each day, in order, from the day of the plain sum until one is
 // open. If it fails, as it might for a year whose holidays it doesn't know, so does this.
+//
+// With `round_up`, the deadline then moves on to the next whole hour, unless it's on one. If that's
+// midnight, the lookup is asked about the new day, and the deadline carries again if it's closed.
 pub fn deadline<E>(
   start: OfficeTime,
   hours: Hours,
   carry_limit: CarryLimit,
   is_closed: readonly fn(Date) -> Bool fails E,
+  round_up: Bool = false,
 ) -> Deadline fails NoDeadline | E {
   spec sum = timeline(start) + hours * hour_ms
   spec first_day = sum.floor_div(day_ms)
+  spec rounded = if round_up { sum.ceil_div(hour_ms) * hour_ms } else { sum }
 
-  // The deadline is the plain sum and one whole day for each that was skipped.
+  // This is 1 if rounding reaches midnight, and otherwise 0.
+  spec extra_day = rounded.floor_div(day_ms) - first_day
+
+  // The deadline is the plain sum, rounded if asked, and one whole day for each that was skipped.
   claim if succeeds {
-    timeline(result.plain_sum) == sum and timeline(result.due) == sum + result.skipped.size * day_ms
+    timeline(result.plain_sum) == sum
+      and timeline(result.due) == rounded + result.skipped.size * day_ms
   }
 
-  // The skipped days leave none out, and the lookup said that each was closed.
-  claim if succeeds {
+  // The skipped days leave none out but the open one that rounding left, and the lookup said that
+  // each was closed.
+  claim if succeeds and extra_day == 0 {
     every i, skip in result.skipped {
       skip.day_number() == first_day + i and ask(skip) returned true
+    }
+  }
+
+  claim if succeeds and extra_day == 1 {
+    any left: Date {
+      ask(left) returned false and left < result.due.date and every i, skip in result.skipped {
+        skip.day_number() == first_day + i + (if first_day + i < left.day_number() { 0 } else { 1 })
+          and ask(skip) returned true
+      }
     }
   }
 
@@ -80,29 +101,59 @@ pub fn deadline<E>(
   }
 
   claim if succeeds {
-    result.due >= result.plain_sum and result.due.clock == result.plain_sum.clock
+    result.due >= result.plain_sum
+      and if round_up {
+        is_whole_hour(result.due.clock)
+      } else {
+        result.due.clock == result.plain_sum.clock
+      }
   }
 
   claim if succeeds {
-    time.days_between(result.plain_sum.date, result.due.date) <= carry_limit
+    time.days_between(result.plain_sum.date, result.due.date) <= carry_limit + extra_day
   }
 
   // It gives up only when the lookup said that every date within the limit was closed.
   claim (succeeds or fails NoDeadline) == (ask never failed)
-  claim if fails NoDeadline(_) { were_closed(first_day, first_day + carry_limit) }
-  claim if fails NoDeadline.past_last_date { sum + carry_limit * day_ms >= end_of_timeline() }
+  claim if fails NoDeadline(_) {
+    were_closed(first_day, first_day + carry_limit)
+      or (extra_day == 1 and any left: Date {
+        ask(left) returned false
+          and were_closed(first_day, left.day_number() - 1)
+          and were_closed(left.day_number() + 1, first_day + carry_limit + 1)
+      })
+  }
+
+  claim if fails NoDeadline.past_last_date { rounded + carry_limit * day_ms >= end_of_timeline() }
   claim if fails NoDeadline.no_open_day(first, last) {
-    first.day_number() == first_day and last.day_number() == first_day + carry_limit
+    were_closed(first.day_number(), last.day_number())
+      and if first.day_number() == first_day {
+        last.day_number() == first_day + carry_limit
+      } else {
+        extra_day == 1 and last.day_number() == first_day + carry_limit + 1
+      }
   }
 
   // It asks about each day once, in order, and about none beyond the limit.
   claim before ask(asked) {
-    asked.day_number() == first_day + ask.calls.size and ask.calls.size <= carry_limit
+    asked.day_number() == first_day + ask.calls.size and ask.calls.size <= carry_limit + extra_day
   }
 
   plain_sum = start.plus_hours(hours) else fail NoDeadline.past_last_date
   (date, skipped) = first_open_day(plain_sum.date, carry_limit, is_closed)
-  Deadline { due: OfficeTime { date, clock: plain_sum.clock }, plain_sum, skipped }
+  var due = OfficeTime { date, clock: plain_sum.clock }
+  if round_up { due = due.rounded_up() else fail NoDeadline.past_last_date }
+  if due.date == date { return Deadline { due, plain_sum, skipped } }
+
+  // Rounding has reached the midnight that begins another day, which may be closed.
+  (open_day, also_skipped) = first_open_day(due.date, carry_limit - skipped.size, is_closed)
+  Deadline { due: OfficeTime { ..due, date: open_day }, plain_sum, skipped: skipped + also_skipped }
+}
+
+// Returns the first whole hour from this time on, or none if that's after 9999-12-31.
+fn OfficeTime.rounded_up(self) -> OfficeTime? {
+  on_the_hour = OfficeTime { ..self, clock: TimeOfDay { ..@clock, minute: 0, second: 0, ms: 0 } }
+  on_the_hour.plus_hours(if on_the_hour == self { 0 } else { 1 })
 }
 
 // Returns the first open day from `from` on, and the closed days before it.
@@ -162,6 +213,10 @@ const day_ms = 24 * hour_ms
 
 spec fn timeline(at: OfficeTime) -> Int {
   at.date.day_number() * day_ms + at.clock.ms_since_midnight()
+}
+
+spec fn is_whole_hour(clock: TimeOfDay) -> Bool {
+  clock.minute == 0 and clock.second == 0 and clock.ms == 0
 }
 
 // The midnight that ends 9999-12-31.

@@ -119,6 +119,98 @@ test "a lookup may consult a port, and is asked once about each day" with Closur
     == [day("2027-01-09"), day("2027-01-10"), day("2027-01-11")]
 }
 
+test "rounding moves the deadline to the next whole hour, and leaves the plain sum" {
+  expect deadline(at("2027-01-11", "10:23"), 72, 7, is_weekend, round_up: true) == Deadline {
+    due: at("2027-01-14", "11:00"),
+    plain_sum: at("2027-01-14", "10:23"),
+    skipped: [],
+  }
+}
+
+test "a deadline on the hour stays, and one a millisecond past it goes to the next" {
+  expect deadline(at("2027-01-11", "10:00"), 72, 7, is_weekend, round_up: true).due
+    == at("2027-01-14", "10:00")
+
+  expect deadline(at("2027-01-11", "10:00:00.001"), 72, 7, is_weekend, round_up: true).due
+    == at("2027-01-14", "11:00")
+}
+
+test "a carried deadline is rounded, and one that's refused is still refused" {
+  start = at("2027-01-13", "16:30")
+  expect deadline(start, 72, 7, is_weekend_or_holiday, round_up: true) == Deadline {
+    due: at("2027-01-19", "17:00"),
+    plain_sum: at("2027-01-16", "16:30"),
+    skipped: [day("2027-01-16"), day("2027-01-17"), day("2027-01-18")],
+  }
+
+  expect deadline(start, 72, 2, is_weekend_or_holiday, round_up: true) fails :no_open_day(
+    first: day("2027-01-16"),
+    last: day("2027-01-18"),
+  )
+}
+
+test "rounding into an open day uses none of the limit" {
+  expect deadline(at("2027-01-13", "23:30"), 24, 0, is_weekend, round_up: true) == Deadline {
+    due: at("2027-01-15", "00:00"),
+    plain_sum: at("2027-01-14", "23:30"),
+    skipped: [],
+  }
+}
+
+test "rounding into a closed day carries to the next open one" with Closures = Weekends {} {
+  friday = at("2027-01-08", "23:30")
+  saturday = day("2027-01-09")
+  sunday = day("2027-01-10")
+  expect deadline(friday, 0, 2, date => Closures.is_closed(date), round_up: true)
+    == Deadline { due: at("2027-01-11", "00:00"), plain_sum: friday, skipped: [saturday, sunday] }
+
+  expect Closures.is_closed.calls.map(call => call.args.date)
+    == [friday.date, saturday, sunday, day("2027-01-11")]
+
+  expect deadline(friday, 0, 1, is_weekend, round_up: true) fails :no_open_day(
+    first: saturday,
+    last: sunday,
+  )
+}
+
+fn is_weekend_or_tuesday(date: Date) -> Bool { is_weekend(date) or date.weekday() == 2 }
+
+test "the carries before and after rounding share the limit" {
+  saturday = at("2027-01-09", "23:30")
+  tuesday = day("2027-01-12")
+  expect deadline(saturday, 0, 3, is_weekend_or_tuesday, round_up: true) == Deadline {
+    due: at("2027-01-13", "00:00"),
+    plain_sum: saturday,
+    skipped: [saturday.date, day("2027-01-10"), tuesday],
+  }
+
+  expect deadline(saturday, 0, 2, is_weekend_or_tuesday, round_up: true) fails :no_open_day(
+    first: tuesday,
+    last: tuesday,
+  )
+}
+
+test "rounding fails if it passes the last date, or the last that the lookup knows" {
+  expect deadline(at("9999-12-31", "23:00"), 0, 7, _ => false, round_up: true).due
+    == at("9999-12-31", "23:00")
+
+  expect deadline(
+    at("9999-12-31", "23:00:00.001"),
+    0,
+    7,
+    _ => false,
+    round_up: true,
+  ) fails :past_last_date
+
+  expect deadline(
+    at("2027-12-30", "23:30"),
+    0,
+    7,
+    is_closed_in_2027,
+    round_up: true,
+  ) fails UnknownYear { year: 2028 }
+}
+
 // No proof covers a lookup that calls `deadline`, or shows that a call ends if its lookup waits.
 
 test "a lookup may work out a deadline of its own" {

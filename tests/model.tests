@@ -50,6 +50,27 @@ fn count_by_hand(
   fail NoDeadline.no_open_day(first: plain_sum.date, last: date)
 }
 
+// Walks on from the deadline an hour at a time, until one is on an open day.
+fn round_by_hand(found: Deadline, carry_limit: Int, is_closed: fn(Date) -> Bool) -> Deadline {
+  clock = found.due.clock
+  if clock.minute == 0 and clock.second == 0 and clock.ms == 0 { return found }
+
+  var date = found.due.date, hour: Int = clock.hour, skipped = found.skipped
+  loop {
+    hour = (hour + 1) % 24
+    if hour == 0 { date = next_day(date) }
+    if not is_closed(date) {
+      due = OfficeTime { date, clock: TimeOfDay { hour, minute: 0, second: 0, ms: 0 } }
+      return Deadline { due, plain_sum: found.plain_sum, skipped }
+    }
+
+    skipped.push_unique(date)
+    if skipped.size > carry_limit {
+      fail NoDeadline.no_open_day(first: next_day(found.due.date), last: date)
+    }
+  }
+}
+
 type Outcome = found(Deadline) | refused(NoDeadline)
 
 fn compare(start: OfficeTime, hours: Int, carry_limit: Int, is_closed: readonly fn(Date) -> Bool) {
@@ -59,6 +80,19 @@ fn compare(start: OfficeTime, hours: Int, carry_limit: Int, is_closed: readonly 
   }
 
   expect actual == expected
+
+  rounded = Outcome.found(
+    deadline(start, hours, carry_limit, is_closed, round_up: true)
+  ) catch why {
+    :refused(why)
+  }
+
+  expect rounded == match expected {
+    :found(found) => Outcome.found(round_by_hand(found, carry_limit, is_closed)) catch why {
+      :refused(why)
+    }
+    :refused(why) => :refused(why)
+  }
 }
 
 // A limit that's about as long as a run of closed days, so that both outcomes are common.
