@@ -267,7 +267,7 @@ test "a deadline can carry from the first date to the last" {
   expect found.skipped.size == 3_652_424 and found.skipped.last() == day("9999-12-30")
 }
 
-// The rest count by the office's clock.
+// These count by the office's clock.
 
 fn named(name: Str) -> Zone { tzdata.load(name) else panic("a test's zone exists") }
 fn new_york() -> Zone { named("America/New_York") }
@@ -551,4 +551,156 @@ test "on the office's clock, a deadline can carry from the first date to the las
   expect "{found.due}" == "9999-12-31 09:00:00 -05:00"
   expect found.skipped.size == 3_652_424
   expect found.changes.count(change => change.to.date.year >= 2027) == 2 * (10_000 - 2027)
+}
+
+// The rest round up by the office's clock.
+
+fn rounded_in(
+  time_zone: Zone,
+  start: OfficeTime,
+  hours: Hours,
+  is_closed: readonly fn(Date) -> Bool,
+) -> WallClockDeadline {
+  wall_clock_deadline(start, hours, 7, time_zone, is_closed, :first, round_up: true)
+}
+
+test "the hour is the office's, though its clock is half an hour off from UTC" {
+  found = rounded_in(named("Asia/Kolkata"), at("2027-01-11", "10:23"), 48, is_weekend)
+  expect "{found.due}" == "2027-01-13 11:00:00 +05:30"
+  expect found.skipped.is_empty() and found.changes.is_empty()
+}
+
+test "the deadline is rounded after a clock change, and the plain sum isn't" {
+  found = rounded_in(new_york(), at("2027-11-05", "10:23"), 72, is_weekend)
+  expect "{found.plain_sum}" == "2027-11-08 09:23:00 -05:00"
+  expect "{found.due}" == "2027-11-08 10:00:00 -05:00"
+  expect found.skipped.is_empty() and listed(found) == [autumn_change]
+}
+
+test "a change that lands on a whole hour ends the rounding, and is listed" {
+  spring = rounded_in(new_york(), at("2027-03-13", "01:20"), 24, is_friday_or_saturday)
+  expect "{spring.plain_sum}" == "2027-03-14 01:20:00 -05:00"
+  expect "{spring.due}" == "2027-03-14 03:00:00 -04:00"
+  expect spring.due.moment - spring.plain_sum.moment == 40m
+  expect spring.skipped.is_empty() and listed(spring) == [spring_change]
+
+  autumn = rounded_in(new_york(), at("2027-11-06", "01:20"), 24, is_friday_or_saturday)
+  expect "{autumn.plain_sum}" == "2027-11-07 01:20:00 -04:00"
+  expect "{autumn.due}" == "2027-11-07 01:00:00 -05:00"
+  expect autumn.due.moment - autumn.plain_sum.moment == 40m
+  expect autumn.skipped.is_empty() and listed(autumn) == [autumn_change]
+}
+
+test "rounding goes on past a change that lands on a half hour" {
+  lord_howe = named("Australia/Lord_Howe")
+  found = rounded_in(lord_howe, at("2027-10-02", "01:45"), 24, is_friday_or_saturday)
+  expect "{found.plain_sum}" == "2027-10-03 01:45:00 +10:30"
+  expect "{found.due}" == "2027-10-03 03:00:00 +11:00"
+  expect found.skipped.is_empty()
+  expect listed(found) == ["2027-10-03 02:00:00 +10:30 to 2027-10-03 02:30:00 +11:00"]
+}
+
+test "on the office's clock, rounding into a closed day carries" with Closures = Weekends {} {
+  start = at("2027-03-12", "23:30")
+  found = rounded_in(new_york(), start, 0, date => Closures.is_closed(date))
+  expect "{found.due}" == "2027-03-15 00:00:00 -04:00"
+  expect found.skipped == [day("2027-03-13"), day("2027-03-14")]
+  expect listed(found) == [spring_change]
+  expect Closures.is_closed.calls.map(call => call.args.date)
+    == [start.date, day("2027-03-13"), day("2027-03-14"), day("2027-03-15")]
+
+  expect wall_clock_deadline(
+    start,
+    0,
+    1,
+    new_york(),
+    is_weekend,
+    round_up: true,
+  ) fails NoDeadline.no_open_day(first: day("2027-03-13"), last: day("2027-03-14"))
+}
+
+test "a rounded deadline carries to the first whole hour of the open day" {
+  // The clock jumps from the end of Thursday to Friday 01:00.
+  cairo = named("Africa/Cairo")
+  found = rounded_in(cairo, at("2027-04-29", "23:30"), 0, is_friday_or_saturday)
+  expect "{found.due}" == "2027-05-02 00:00:00 +03:00"
+
+  to_friday = rounded_in(cairo, at("2027-04-28", "23:30"), 0, date => date.weekday() == 4)
+  expect "{to_friday.due}" == "2027-04-30 01:00:00 +03:00"
+}
+
+test "the last millisecond before a jump doesn't round into a closed day" {
+  nuuk = named("America/Nuuk")
+  found = rounded_in(nuuk, at("2027-03-25", "23:30"), 24, date => date.weekday() is 5 | 7)
+  expect "{found.due}" == "2027-03-29 00:00:00 -01:00"
+  expect found.skipped == [day("2027-03-26"), day("2027-03-28")]
+}
+
+test "rounding passes over a date that the clock skips" {
+  apia = named("Pacific/Apia")
+  found = rounded_in(apia, at("2011-12-29", "23:30"), 0, date => date.day == 30)
+  expect "{found.due}" == "2011-12-31 00:00:00 +14:00" and found.skipped.is_empty()
+
+  carried = rounded_in(apia, at("2011-12-28", "23:30"), 0, date => date.day == 29)
+  expect carried.due == found.due and carried.skipped == [day("2011-12-29")]
+}
+
+test "rounding follows the clock back to an earlier date, unless that's closed" {
+  // The clock goes back from March 5 02:00 to March 4 23:00.
+  casey = named("Antarctica/Casey")
+  start = at("2010-03-05", "01:30")
+  expect "{rounded_in(casey, start, 0, _ => false).due}" == "2010-03-04 23:00:00 +08:00"
+
+  found = rounded_in(casey, start, 0, date => date.day == 4)
+  expect "{found.due}" == "2010-03-05 00:00:00 +08:00" and found.skipped.is_empty()
+}
+
+test "a day that's already skipped isn't asked about or listed again" with Closures = Weekends {} {
+  back = own_zone([(utc("2027-01-11", "01:00"), -2h)])
+  found = rounded_in(back, at("2027-01-10", "00:30"), 0, date => Closures.is_closed(date))
+  expect "{found.due}" == "2027-01-11 00:00:00 -02:00" and found.skipped == [day("2027-01-10")]
+  expect Closures.is_closed.calls.size == 2
+}
+
+test "on the office's clock, rounding fails if it passes the last date, or the lookup fails" {
+  late = at("9999-12-31", "22:30")
+  expect "{rounded_in(new_york(), late, 0, _ => false).due}" == "9999-12-31 23:00:00 -05:00"
+  expect rounded_in(new_york(), late, 1, _ => false) fails NoDeadline.past_last_date
+  expect wall_clock_deadline(
+    at("2027-12-30", "23:30"),
+    0,
+    7,
+    new_york(),
+    is_closed_in_2027,
+    round_up: true,
+  ) fails UnknownYear { year: 2028 }
+}
+
+test "a change that fails the call does so before rounding can fail in another way" {
+  // The clock dips into the year before the first. Rounding would then reach a closed day.
+  dip = own_zone([(utc("0000-01-01", "01:00"), -2h), (utc("0000-01-01", "01:10"), 0h)])
+  expect wall_clock_deadline(
+    at("0000-01-01", "00:30"),
+    23,
+    0,
+    dip,
+    date => date.day == 2,
+    round_up: each(false, true),
+  ) fails ClockProblem.before_first_date
+}
+
+test "a rounded deadline can carry from the first date to the last" {
+  start = at("0000-01-01", "23:30")
+  last = day("9999-12-31")
+  found = wall_clock_deadline(
+    start,
+    0,
+    Int.max_value(),
+    new_york(),
+    date => start.date < date < last,
+    round_up: true,
+  )
+
+  expect "{found.due}" == "9999-12-31 00:00:00 -05:00"
+  expect found.skipped.size == 3_652_423
 }

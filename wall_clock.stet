@@ -27,7 +27,7 @@ fn offset_text(offset: OffsetSeconds) -> Text {
 
 pub data WallClockDeadline {
   due: ZonedTime,
-  // The start plus the hours, which is the same as `due` unless the deadline moved.
+  // The start plus the hours, which is the same as `due` unless that was carried or rounded.
   plain_sum: ZonedTime,
   // The closed days that were passed over, in order from the day of the plain sum.
   skipped: List<Date>,
@@ -63,6 +63,7 @@ ClockProblem is Shown {
 // elapsed time, whatever the clock does, and a deadline carries to the same time on the clock.
 //
 // If the clock shows `start` twice, `showing` has to say which is meant. Otherwise it's ignored.
+// `round_up` goes by the whole hours that the clock shows.
 pub fn wall_clock_deadline<E>(
   start: OfficeTime,
   hours: Hours,
@@ -70,6 +71,7 @@ pub fn wall_clock_deadline<E>(
   time_zone: Zone,
   is_closed: readonly fn(Date) -> Bool fails E,
   showing: Showing? = none,
+  round_up: Bool = false,
 ) -> WallClockDeadline fails NoDeadline | ClockProblem | E {
   // `start_moment` has claims of its own, which say what these mean.
   spec is_known = start_moment(time_zone, start, showing) succeeds
@@ -90,16 +92,14 @@ pub fn wall_clock_deadline<E>(
     are_the_changes(time_zone, meant, result.due.moment, result.changes)
   }
 
-  // The skipped days leave none out, and the lookup said that each was closed.
+  // The lookup said that each skipped day was closed, and without rounding they leave none out.
   claim if succeeds {
-    time.days_between(result.plain_sum.date, result.due.date) == result.skipped.size
-      and result.skipped.size <= carry_limit
+    result.skipped.size <= carry_limit and every skip in result.skipped { ask(skip) returned true }
   }
 
-  claim if succeeds {
-    every i, skip in result.skipped {
-      skip.day_number() == first_day + i and ask(skip) returned true
-    }
+  claim if succeeds and not round_up {
+    time.days_between(result.plain_sum.date, result.due.date) == result.skipped.size
+      and every i, skip in result.skipped { skip.day_number() == first_day + i }
   }
 
   claim if succeeds {
@@ -107,8 +107,12 @@ pub fn wall_clock_deadline<E>(
   }
 
   claim if succeeds { result.due.moment >= result.plain_sum.moment }
-  claim if succeeds and result.skipped.is_empty() { result.due == result.plain_sum }
-  claim if succeeds {
+  claim if succeeds and round_up { is_whole_hour(result.due.clock) }
+  claim if succeeds and not round_up and result.skipped.is_empty() {
+    result.due == result.plain_sum
+  }
+
+  claim if succeeds and not round_up {
     is_due(
       time_zone,
       OfficeTime { date: result.due.date, clock: result.plain_sum.clock },
@@ -124,7 +128,7 @@ pub fn wall_clock_deadline<E>(
   }
 
   claim before ask(asked) {
-    asked.day_number() == first_day + ask.calls.size and ask.calls.size <= carry_limit
+    round_up or (asked.day_number() == first_day + ask.calls.size and ask.calls.size <= carry_limit)
   }
 
   // Each of its own failures has the cause that it names.
@@ -139,12 +143,12 @@ pub fn wall_clock_deadline<E>(
   }
 
   claim if fails NoDeadline.no_open_day(first, last) {
-    first.day_number() == first_day
-      and last.day_number() == first_day + carry_limit
-      and were_closed(first_day, first_day + carry_limit)
+    were_closed(first.day_number(), last.day_number())
+      and (round_up
+        or (first.day_number() == first_day and last.day_number() == first_day + carry_limit))
   }
 
-  claim if fails NoDeadline.past_last_date {
+  claim if not round_up and fails NoDeadline.past_last_date {
     changes_outside_dates(time_zone, meant)
       or (were_closed(first_day, first_day + carry_limit)
         and (first_day + carry_limit) * day_ms >= end_of_timeline())
@@ -163,7 +167,55 @@ pub fn wall_clock_deadline<E>(
   prove were_closed(first_day, carried.due.date.day_number() - 1)
   due = due_at(time_zone, carried.due, from: plain_sum.moment)
   changes = changes_between(time_zone, after: began, through: due.moment)
-  WallClockDeadline { due, plain_sum, skipped: carried.skipped, changes }
+  found = WallClockDeadline { due, plain_sum, skipped: carried.skipped, changes }
+
+  // This comes last, so that it can't get ahead of a failure that the call would have without it.
+  if round_up { rounded_on_clock(time_zone, found, carry_limit, is_closed) } else { found }
+}
+
+// Moves a deadline on to the first whole hour that the clock shows on an open day.
+fn rounded_on_clock<E>(
+  time_zone: Zone,
+  take found: WallClockDeadline,
+  carry_limit: CarryLimit,
+  is_closed: readonly fn(Date) -> Bool fails E,
+) -> WallClockDeadline fails NoDeadline | ClockProblem | E {
+  proved require found.skipped.size <= carry_limit
+
+  var open_day = found.due.date, skipped = take found.skipped
+  var due = on_clock(time_zone, next_whole_hour(time_zone, found.due.moment))
+
+  // The clock may have gone back over midnight.
+  if due.date < open_day and (skipped.has(due.date) or ask(due.date, is_closed)) {
+    due = on_clock(time_zone, next_whole_hour(time_zone, due.moment, not_before: open_day))
+  }
+
+  // This repeats only if the clock shows no whole hour on the open day.
+  while due.date > open_day {
+    (date, also_skipped) = first_open_day(due.date, carry_limit - skipped.size, is_closed)
+    open_day = date
+    skipped.append(also_skipped)
+    due = on_clock(time_zone, next_whole_hour(time_zone, due.moment, not_before: open_day))
+  }
+
+  changes = found.changes + changes_between(time_zone, after: found.due.moment, through: due.moment)
+  WallClockDeadline { due, plain_sum: found.plain_sum, skipped, changes }
+}
+
+// Returns the first moment, from `from` on, at which the clock shows a whole hour. It leaves out
+// those on any date before `not_before`.
+fn next_whole_hour(time_zone: Zone, from: Moment, not_before: Date? = none) -> Moment {
+  var since = from
+  loop {
+    decreases (1 << 59) - since.micros()
+
+    var hour = reading(time_zone, since).round_up(1h)
+    if not_before is some(date) { hour = max(hour, date.start_of_day()) }
+    moment = hour - time_zone.offset_at(since).seconds * 1s
+    change = time_zone.next_change(since) else return moment
+    if moment < change { return moment }
+    since = change
+  }
 }
 
 fn plain_sum_in(time_zone: Zone, start: Moment, hours: Hours) -> ZonedTime {

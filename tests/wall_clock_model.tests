@@ -74,7 +74,49 @@ fn carry_by_hand(clock: Clockwork, sum: Int, wanted: Int) -> ZonedTime {
   written(jump, clock.offset(jump - 1), less: 1ms)
 }
 
-data Question { start: Int, showing: Showing?, hours: Int, carry_limit: Int, closed: Set<Date> }
+data Question {
+  start: Int,
+  showing: Showing?,
+  hours: Int,
+  carry_limit: Int,
+  closed: Set<Date>,
+  round_up: Bool,
+}
+
+// Watches the clock from the unrounded deadline on, until it shows a whole hour on an open day.
+fn round_by_hand(
+  clock: Clockwork,
+  asked: Question,
+  unrounded: ZonedTime,
+  edit skipped: List<Date>,
+) -> ZonedTime {
+  var tick = (unrounded.moment - moment_of(0)).ms().ceil_div(1_800_000)
+  var open_day = unrounded.date, is_first = true
+  loop {
+    date = date_of(clock.shows(tick))
+    if clock.shows(tick) % 2 == 0 {
+      if date > open_day {
+        open_day = date
+        while asked.closed.has(open_day) {
+          if skipped.size == asked.carry_limit {
+            fail NoDeadline.no_open_day(first: date, last: open_day)
+          }
+
+          skipped.push(open_day)
+          open_day = open_day.plus_days(1) else panic("the clerk's dates are near 2027")
+        }
+      }
+
+      if date == open_day or (is_first and not asked.closed.has(date)) {
+        return written(tick, clock.offset(tick))
+      }
+
+      is_first = false
+    }
+
+    tick += 1
+  }
+}
 
 fn count_by_hand(clock: Clockwork, asked: Question) -> WallClockDeadline {
   showings = clock.showings(asked.start)
@@ -97,7 +139,11 @@ fn count_by_hand(clock: Clockwork, asked: Question) -> WallClockDeadline {
     wanted += ticks_a_day
   }
 
-  due = if skipped.is_empty() { plain_sum } else { carry_by_hand(clock, sum, wanted) }
+  var due = if skipped.is_empty() { plain_sum } else { carry_by_hand(clock, sum, wanted) }
+  if asked.round_up {
+    due = round_by_hand(clock, asked, unrounded: copy due, edit skipped)
+  }
+
   var changes = List<ClockChange>(), tick = began + 1
   while moment_of(tick) <= due.moment {
     from = written(tick, clock.offset(tick - 1))
@@ -135,10 +181,19 @@ test "it agrees with the clerk, however the clock changes" (seed: u64) {
   }
 
   time_zone = clock.as_zone()
+  round_up = each(false, true)
   showings: List<Showing?> = [none, :first, :second]
   for start in -ticks_a_day..5 * ticks_a_day {
     showing = showings[rng.below(3)]
-    asked = Question { start, showing, hours: rng.below(60), carry_limit: rng.below(5), closed }
+    asked = Question {
+      start,
+      showing,
+      hours: rng.below(60),
+      carry_limit: rng.below(5),
+      closed,
+      round_up,
+    }
+
     actual = outcome(
       () => wall_clock_deadline(
         office_time(start),
@@ -147,6 +202,7 @@ test "it agrees with the clerk, however the clock changes" (seed: u64) {
         time_zone,
         date => closed.has(date),
         showing,
+        round_up,
       )
     )
 
@@ -162,17 +218,19 @@ fn compare_both_ways(
   is_closed: readonly fn(Date) -> Bool,
 ) {
   fixed = Zone.from_changes(Offset { seconds, name: "" }, [])
-  by_wall_clock = outcome(() => {
-    found = wall_clock_deadline(start, hours, carry_limit, fixed, is_closed)
-    expect found.changes.is_empty()
-    hour_periods.Deadline {
-      due: OfficeTime { date: found.due.date, clock: found.due.clock },
-      plain_sum: OfficeTime { date: found.plain_sum.date, clock: found.plain_sum.clock },
-      skipped: found.skipped,
-    }
-  })
+  for round_up in [false, true] {
+    by_wall_clock = outcome(() => {
+      found = wall_clock_deadline(start, hours, carry_limit, fixed, is_closed, none, round_up)
+      expect found.changes.is_empty()
+      hour_periods.Deadline {
+        due: OfficeTime { date: found.due.date, clock: found.due.clock },
+        plain_sum: OfficeTime { date: found.plain_sum.date, clock: found.plain_sum.clock },
+        skipped: found.skipped,
+      }
+    })
 
-  expect by_wall_clock == outcome(() => deadline(start, hours, carry_limit, is_closed))
+    expect by_wall_clock == outcome(() => deadline(start, hours, carry_limit, is_closed, round_up))
+  }
 }
 
 type ShortLimit = Int where 0 <= it <= 10
