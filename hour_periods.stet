@@ -130,7 +130,7 @@ pub fn deadline<E>(
       and if first.day_number() == first_day {
         last.day_number() == first_day + carry_limit
       } else {
-        extra_day == 1 and last.day_number() == first_day + carry_limit + 1
+        extra_day == 1 and first <= last and last.day_number() == first_day + carry_limit + 1
       }
   }
 
@@ -143,6 +143,8 @@ pub fn deadline<E>(
   (date, skipped) = first_open_day(plain_sum.date, carry_limit, is_closed)
   var due = OfficeTime { date, clock: plain_sum.clock }
   if round_up { due = due.rounded_up() else fail NoDeadline.past_last_date }
+  prove timeline(due) == rounded + skipped.size * day_ms
+  prove due.date.day_number() == date.day_number() + extra_day
   if due.date == date { return Deadline { due, plain_sum, skipped } }
 
   // Rounding has reached the midnight that begins another day, which may be closed.
@@ -152,6 +154,11 @@ pub fn deadline<E>(
 
 // Returns the first whole hour from this time on, or none if that's after 9999-12-31.
 fn OfficeTime.rounded_up(self) -> OfficeTime? {
+  spec hour = timeline(self).ceil_div(hour_ms) * hour_ms
+
+  claim (result is not none) == (hour < end_of_timeline())
+  claim if result is some(at) { timeline(at) == hour and is_whole_hour(at.clock) }
+
   on_the_hour = OfficeTime { ..self, clock: TimeOfDay { ..@clock, minute: 0, second: 0, ms: 0 } }
   on_the_hour.plus_hours(if on_the_hour == self { 0 } else { 1 })
 }
@@ -159,10 +166,48 @@ fn OfficeTime.rounded_up(self) -> OfficeTime? {
 // Returns the first open day from `from` on, and the closed days before it.
 fn first_open_day<E>(
   from: Date,
-  carry_limit: CarryLimit,
+  carry_limit: Int,
   is_closed: readonly fn(Date) -> Bool fails E,
 ) -> (Date, List<Date>) fails NoDeadline | E {
+  proved require carry_limit >= 0
   spec first_day = from.day_number()
+
+  claim if succeeds {
+    result.0.day_number() == first_day + result.1.size and result.1.size <= carry_limit
+  }
+
+  claim if succeeds {
+    every i, skip in result.1 {
+      skip.day_number() == first_day + i and ask(skip) returned true
+    }
+  }
+
+  claim if succeeds {
+    every date: Date { result.1.has(date) == (from <= date < result.0) }
+  }
+
+  claim if succeeds {
+    were_closed(first_day, result.0.day_number() - 1)
+      and ask(result.0) returned false
+      and ask.calls.size == result.1.size + 1
+      and every ask(asked) returned answer {
+        from <= asked <= result.0 and answer == (asked != result.0)
+      }
+  }
+
+  claim (succeeds or fails NoDeadline) == (ask never failed)
+  claim if fails NoDeadline(_) { were_closed(first_day, first_day + carry_limit) }
+  claim if fails NoDeadline.past_last_date {
+    (first_day + carry_limit + 1) * day_ms > end_of_timeline()
+  }
+
+  claim if fails NoDeadline.no_open_day(first, last) {
+    first == from and last.day_number() == first_day + carry_limit
+  }
+
+  claim before ask(asked) {
+    asked.day_number() == first_day + ask.calls.size and ask.calls.size <= carry_limit
+  }
 
   var date = from, skipped = List<Date>()
   while ask(date, is_closed) {
@@ -176,7 +221,7 @@ fn first_open_day<E>(
       skip.day_number() == first_day + i and ask(skip) returned true
     }
 
-    invariant every ask(asked) returned _ { asked.day_number() < date.day_number() }
+    invariant every ask(asked) returned answer { answer and from <= asked < date }
     invariant ask never failed and were_closed(first_day, date.day_number() - 1)
     decreases carry_limit - skipped.size
 
@@ -184,6 +229,10 @@ fn first_open_day<E>(
 
     skipped.push(date)
     date = date.plus_days(1) else fail NoDeadline.past_last_date
+  }
+
+  prove every closed: Date {
+    if from <= closed < date { skipped[time.days_between(from, closed)] == closed }
   }
 
   (date, skipped)

@@ -266,6 +266,15 @@ pub fn both_ways(
     found.plain_sum.date.day_number() == start.date.day_number() + (start.clock.hour + hours) / 24
   }
 
+  spec would_show = found.due.date.at(found.plain_sum.clock) - offset * 1s
+  prove if never_changes {
+    found.plain_sum.moment <= would_show and time_zone.shows(would_show, LocalTime {
+      date: found.due.date,
+      time: found.plain_sum.clock,
+    })
+  }
+
+  prove if never_changes { found.due.moment == would_show }
   prove if never_changes { found.due.clock == found.plain_sum.clock }
   prove if is_steady { standard is :found(_) }
   prove if is_steady and standard is :found(other) { other.plain_sum.date == found.plain_sum.date }

@@ -92,9 +92,9 @@ pub fn wall_clock_deadline<E>(
     are_the_changes(time_zone, meant, result.due.moment, result.changes)
   }
 
-  // The lookup said that each skipped day was closed, and without rounding they leave none out.
+  // The skipped days are those that the lookup said were closed. Only rounding leaves gaps.
   claim if succeeds {
-    result.skipped.size <= carry_limit and every skip in result.skipped { ask(skip) returned true }
+    result.skipped.size <= carry_limit and are_the_closed_days(first_day, result.skipped)
   }
 
   claim if succeeds and not round_up {
@@ -107,7 +107,6 @@ pub fn wall_clock_deadline<E>(
   }
 
   claim if succeeds { result.due.moment >= result.plain_sum.moment }
-  claim if succeeds and round_up { is_whole_hour(result.due.clock) }
   claim if succeeds and not round_up and result.skipped.is_empty() {
     result.due == result.plain_sum
   }
@@ -121,12 +120,32 @@ pub fn wall_clock_deadline<E>(
     )
   }
 
-  // It asks nothing unless it knows the start. Then it asks about each day once, in order.
+  // Rounding starts from the deadline that the claims above describe.
+  claim if succeeds and round_up { is_whole_hour(result.due.clock) }
+  claim if succeeds and round_up {
+    any unrounded: ZonedTime {
+      is_true(time_zone, unrounded)
+        and first_day <= unrounded.date.day_number()
+        and were_closed(first_day, unrounded.date.day_number() - 1)
+        and ask(unrounded.date) returned false
+        and is_due(
+          time_zone,
+          OfficeTime { date: unrounded.date, clock: result.plain_sum.clock },
+          result.plain_sum.moment,
+          unrounded.moment,
+        )
+        and is_rounded(time_zone, unrounded.moment, result.due.moment)
+    }
+  }
+
+  // It asks nothing unless it knows the start. Then it asks about no day twice, and without
+  // rounding it goes in order.
   claim if not is_known {
     ask never called
       and (fails ClockProblem.no_such_time(start) or fails ClockProblem.shown_twice(start))
   }
 
+  claim before ask(asked) { ask(asked) never returned _ }
   claim before ask(asked) {
     round_up or (asked.day_number() == first_day + ask.calls.size and ask.calls.size <= carry_limit)
   }
@@ -143,15 +162,17 @@ pub fn wall_clock_deadline<E>(
   }
 
   claim if fails NoDeadline.no_open_day(first, last) {
-    were_closed(first.day_number(), last.day_number())
+    first <= last
+      and were_closed(first.day_number(), last.day_number())
       and (round_up
         or (first.day_number() == first_day and last.day_number() == first_day + carry_limit))
   }
 
-  claim if not round_up and fails NoDeadline.past_last_date {
+  claim if fails NoDeadline.past_last_date {
     changes_outside_dates(time_zone, meant)
       or (were_closed(first_day, first_day + carry_limit)
         and (first_day + carry_limit) * day_ms >= end_of_timeline())
+      or (round_up and rounded_on_clock failed _)  // Its own claims say when that is.
   }
 
   claim if fails ClockProblem.before_first_date {
@@ -162,59 +183,198 @@ pub fn wall_clock_deadline<E>(
   plain_sum = plain_sum_in(time_zone, began, hours)
 
   // Carrying counts dates, so it finds the same open day as it would in standard time.
-  carried = deadline(plain_sum.office_time(), hours: 0, carry_limit, is_closed)
+  (open_day, skipped) = first_open_day(plain_sum.date, carry_limit, is_closed)
   prove plain_sum.date.day_number() == first_day
-  prove were_closed(first_day, carried.due.date.day_number() - 1)
-  due = due_at(time_zone, carried.due, from: plain_sum.moment)
+  prove were_closed(first_day, open_day.day_number() - 1)
+  due = due_at(
+    time_zone,
+    OfficeTime { date: open_day, clock: plain_sum.clock },
+    from: plain_sum.moment,
+  )
   changes = changes_between(time_zone, after: began, through: due.moment)
-  found = WallClockDeadline { due, plain_sum, skipped: carried.skipped, changes }
+  if not round_up {
+    return WallClockDeadline { due, plain_sum, skipped, changes }
+  }
 
-  // This comes last, so that it can't get ahead of a failure that the call would have without it.
-  if round_up { rounded_on_clock(time_zone, found, carry_limit, is_closed) } else { found }
+  // Rounding comes last, so that it can't get ahead of a failure that the call has without it.
+  (rounded, also_skipped) = rounded_on_clock(time_zone, due, skipped, carry_limit, is_closed)
+  prove every date: Date {
+    if plain_sum.date <= date < due.date { skipped.has(date) }
+  }
+
+  prove ask(due.date) never returned true
+  prove every date: Date {
+    ask(date) never returned true
+      or date.day_number() <= due.date.day_number()
+      or also_skipped.has(date)
+  }
+
+  prove is_rounded(time_zone, due.moment, rounded.moment)
+  WallClockDeadline {
+    due: rounded,
+    plain_sum,
+    skipped: skipped + also_skipped,
+    changes: changes_between(time_zone, after: began, through: rounded.moment),
+  }
 }
 
-// Moves a deadline on to the first whole hour that the clock shows on an open day.
+// Moves a deadline on to the first whole hour that the clock shows on an open day. Returns that,
+// and the days that it skipped on the way.
 fn rounded_on_clock<E>(
   time_zone: Zone,
-  take found: WallClockDeadline,
+  unrounded: ZonedTime,
+  already_skipped: [Date],
   carry_limit: CarryLimit,
   is_closed: readonly fn(Date) -> Bool fails E,
-) -> WallClockDeadline fails NoDeadline | ClockProblem | E {
-  proved require found.skipped.size <= carry_limit
+) -> (ZonedTime, List<Date>) fails NoDeadline | ClockProblem | E {
+  proved require is_true(time_zone, unrounded) and already_skipped.size <= carry_limit
+  proved require every skip in already_skipped { skip < unrounded.date }
 
-  var open_day = found.due.date, skipped = take found.skipped
-  var due = on_clock(time_zone, next_whole_hour(time_zone, found.due.moment))
+  claim if succeeds {
+    is_true(time_zone, result.0)
+      and is_whole_hour(result.0.clock)
+      and unrounded.moment <= result.0.moment
+  }
+
+  claim if succeeds { may_pass_all(time_zone, unrounded.moment, result.0.moment) }
+
+  // It's the very first whole hour, unless that's on a closed day.
+  claim if succeeds {
+    any first: ZonedTime {
+      first.date.day_number() == shown_day(time_zone, first.moment)
+        and is_next_hour(time_zone, unrounded.moment, none, first.moment)
+        and (result.0 == first or already_skipped.has(first.date) or ask(first.date) returned true)
+    }
+  }
+
+  claim if succeeds {
+    (result.0.date == unrounded.date or ask(result.0.date) returned false)
+      and ask(result.0.date) never returned true
+      and not already_skipped.has(result.0.date)
+  }
+
+  claim if succeeds {
+    every ask(asked) returned _ { asked != unrounded.date and not already_skipped.has(asked) }
+  }
+
+  // The days that it skips are the later ones that the lookup said were closed, in order.
+  claim if succeeds {
+    already_skipped.size + result.1.size <= carry_limit
+      and are_the_closed_days(unrounded.date.day_number() + 1, result.1)
+  }
+
+  claim before ask(asked) {
+    ask(asked) never returned _ and asked != unrounded.date and not already_skipped.has(asked)
+  }
+
+  claim (succeeds or fails NoDeadline or fails ClockProblem) == (ask never failed)
+  claim if fails ClockProblem(_) {
+    fails ClockProblem.before_first_date and changes_outside_dates(time_zone, unrounded.moment)
+  }
+
+  claim if fails NoDeadline.no_open_day(first, last) {
+    first <= last and were_closed(first.day_number(), last.day_number())
+  }
+
+  claim if fails NoDeadline.past_last_date {
+    every t: Moment {
+      if unrounded.moment <= t { may_pass(time_zone, unrounded.moment, t) }
+    }
+  }
+
+  var open_day = unrounded.date, skipped = List<Date>()
+  var due = next_whole_hour(time_zone, unrounded)
 
   // The clock may have gone back over midnight.
-  if due.date < open_day and (skipped.has(due.date) or ask(due.date, is_closed)) {
-    due = on_clock(time_zone, next_whole_hour(time_zone, due.moment, not_before: open_day))
+  spec first = due
+  if due.date < open_day and (already_skipped.has(due.date) or ask(due.date, is_closed)) {
+    due = next_whole_hour(time_zone, due, not_before: open_day)
   }
 
   // This repeats only if the clock shows no whole hour on the open day.
   while due.date > open_day {
-    (date, also_skipped) = first_open_day(due.date, carry_limit - skipped.size, is_closed)
+    invariant is_true(time_zone, due)
+      and is_whole_hour(due.clock)
+      and unrounded.moment <= due.moment
+    invariant may_pass_all(time_zone, unrounded.moment, due.moment)
+    invariant due == first or already_skipped.has(first.date) or ask(first.date) returned true
+    invariant unrounded.date <= open_day
+      and (open_day == unrounded.date or ask(open_day) returned false)
+    invariant if due.date < open_day {
+      ask(due.date) returned false
+        and ask(due.date) never returned true
+        and not already_skipped.has(due.date)
+    }
+
+    invariant ask never failed and every ask(asked) returned answer {
+      if answer { asked < open_day } else { asked <= open_day }
+    }
+
+    invariant every ask(asked) returned _ {
+      asked != unrounded.date and not already_skipped.has(asked)
+    }
+
+    invariant already_skipped.size + skipped.size <= carry_limit
+      and are_the_closed_days(unrounded.date.day_number() + 1, skipped)
+    decreases 3_000_000 - open_day.day_number()
+
+    days_left = carry_limit - already_skipped.size - skipped.size
+    (date, also_skipped) = first_open_day(due.date, days_left, is_closed)
     open_day = date
     skipped.append(also_skipped)
-    due = on_clock(time_zone, next_whole_hour(time_zone, due.moment, not_before: open_day))
+    due = next_whole_hour(time_zone, due, not_before: open_day)
   }
 
-  changes = found.changes + changes_between(time_zone, after: found.due.moment, through: due.moment)
-  WallClockDeadline { due, plain_sum: found.plain_sum, skipped, changes }
+  (due, skipped)
 }
 
-// Returns the first moment, from `from` on, at which the clock shows a whole hour. It leaves out
-// those on any date before `not_before`.
-fn next_whole_hour(time_zone: Zone, from: Moment, not_before: Date? = none) -> Moment {
-  var since = from
+// Returns the first whole hour that the clock shows from `from` on, leaving out those on any date
+// before `not_before`.
+fn next_whole_hour(time_zone: Zone, from: ZonedTime, not_before: Date? = none) -> ZonedTime {
+  proved require is_true(time_zone, from)
+  claim if succeeds {
+    is_true(time_zone, result)
+      and is_whole_hour(result.clock)
+      and is_next_hour(time_zone, from.moment, not_before, result.moment)
+  }
+
+  claim if succeeds {
+    result.date.day_number() == shown_day(time_zone, result.moment)
+  }
+
+  claim if fails ClockProblem(_) {
+    fails ClockProblem.before_first_date and changes_outside_dates(time_zone, from.moment)
+  }
+
+  claim if fails NoDeadline(_) {
+    fails NoDeadline.past_last_date and every t: Moment {
+      if from.moment <= t and is_hour_on(time_zone, t, not_before) {
+        shown(time_zone, t) >= end_of_timeline() * 1000 or has_gone_back(time_zone, from.moment, t)
+      }
+    }
+  }
+
+  var since = from.moment
   loop {
+    // A Moment stops some 10,000 years after the last date, so one that's cut short still fails.
+    invariant from.moment <= since and every t: Moment {
+      if from.moment <= t < since and t.micros() < 1 << 58 {
+        not is_hour_on(time_zone, t, not_before)
+      }
+    }
+
+    invariant shown(time_zone, since) >= time.min_millis * 1000
+      or changes_outside_dates(time_zone, from.moment)
     decreases (1 << 59) - since.micros()
 
     var hour = reading(time_zone, since).round_up(1h)
     if not_before is some(date) { hour = max(hour, date.start_of_day()) }
     moment = hour - time_zone.offset_at(since).seconds * 1s
-    change = time_zone.next_change(since) else return moment
-    if moment < change { return moment }
-    since = change
+    if time_zone.next_change(since) is some(change) and change <= moment {
+      since = change
+    } else {
+      return on_clock(time_zone, moment)
+    }
   }
 }
 
@@ -348,8 +508,6 @@ const max_offset = 611_999s
 
 fn OfficeTime.in_utc(self) -> Moment { @date.at(@clock) }
 
-fn ZonedTime.office_time(self) -> OfficeTime { OfficeTime { date: @date, clock: @clock } }
-
 // What the clock shows at `moment`, as the moment at which UTC shows the same.
 fn reading(time_zone: Zone, moment: Moment) -> Moment {
   moment + time_zone.offset_at(moment).seconds * 1s
@@ -479,6 +637,59 @@ spec fn skips_date(time_zone: Zone, at: OfficeTime, from: Moment) -> Bool {
         < at.date.day_number()
         < shown_day(time_zone, jump)
   }
+}
+
+spec fn is_hour_on(time_zone: Zone, moment: Moment, not_before: Date?) -> Bool {
+  shown(time_zone, moment).floor_mod(hour_ms * 1000) == 0
+    and if not_before is some(date) {
+      shown_day(time_zone, moment) >= date.day_number()
+    } else {
+      true
+    }
+}
+
+spec fn is_next_hour(time_zone: Zone, from: Moment, not_before: Date?, moment: Moment) -> Bool {
+  from <= moment and is_hour_on(time_zone, moment, not_before) and every t: Moment {
+    if from <= t < moment { not is_hour_on(time_zone, t, not_before) }
+  }
+}
+
+// Whether the clock has shown a later date since `from`.
+spec fn has_gone_back(time_zone: Zone, from: Moment, moment: Moment) -> Bool {
+  any t: Moment {
+    from <= t < moment and shown_day(time_zone, t) > shown_day(time_zone, moment)
+  }
+}
+
+// Whether rounding from `from` may pass this moment. If it's a whole hour, the lookup has to have
+// said that its day is closed, unless the clock has gone back to that day.
+spec fn may_pass(time_zone: Zone, from: Moment, moment: Moment) -> Bool {
+  not is_hour_on(time_zone, moment, none)
+    or were_closed(shown_day(time_zone, moment), shown_day(time_zone, moment))
+    or has_gone_back(time_zone, from, moment)
+}
+
+spec fn may_pass_all(time_zone: Zone, from: Moment, until: Moment) -> Bool {
+  every t: Moment {
+    if from <= t < until { may_pass(time_zone, from, t) }
+  }
+}
+
+// Rule 13: whether a deadline at `from` rounds to `due`.
+spec fn is_rounded(time_zone: Zone, from: Moment, due: Moment) -> Bool {
+  from <= due and may_pass_all(time_zone, from, due) and any first: Moment {
+    is_next_hour(time_zone, from, none, first)
+      and (due == first or were_closed(shown_day(time_zone, first), shown_day(time_zone, first)))
+  }
+}
+
+// Whether these are just the days from `first_day` on that the lookup said are closed, in order.
+spec fn are_the_closed_days(first_day: Int, skipped: [Date]) -> Bool {
+  (every skip in skipped { first_day <= skip.day_number() and ask(skip) returned true })
+    and (every i in 1..skipped.size { skipped[i - 1] < skipped[i] })
+    and every date: Date {
+      ask(date) never returned true or date.day_number() < first_day or skipped.has(date)
+    }
 }
 
 spec fn changes_at(time_zone: Zone, moment: Moment) -> Bool {
