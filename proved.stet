@@ -45,8 +45,12 @@ pub fn by_calendar(
     }
   }
 
-  // This ties what `deadline` claims about the lookup's answers to the calendar.
+  // These tie what `deadline` claims about the lookup's answers to the calendar. The second keeps
+  // the proof of the first short.
   claim every hour_periods.ask(date) returned answer { answer == closed.has(date) }
+  claim before hour_periods.ask(_) {
+    every hour_periods.ask(date) returned answer { answer == closed.has(date) }
+  }
 
   // Nobody is refused a deadline that exists.
   claim succeeds
@@ -67,20 +71,34 @@ pub port Closures {
 
 // States the rules in terms of what the caller's own lookup was asked and what it said. The claims
 // on `deadline` only see `ask`, so they'd miss a call that went round it, or an answer it changed.
-pub fn by_any_answers(start: OfficeTime, hours: Hours, carry_limit: CarryLimit) -> Deadline {
+pub fn by_any_answers(
+  start: OfficeTime,
+  hours: Hours,
+  carry_limit: CarryLimit,
+  round_up: Bool = false,
+) -> Deadline {
   spec first_day = start.date.day_number() + (start.clock.hour + hours) / 24
+
+  // Rounding looks at one more day if the hours end after 23:00.
+  spec extra_day = if round_up
+      and (start.clock.hour + hours) % 24 == 23
+      and not is_on_the_hour(start.clock) {
+    1
+  } else {
+    0
+  }
 
   claim never panics
 
   // It's asked about each day once, in order, and about none beyond the limit.
   claim before Closures.is_closed(asked) {
     asked.day_number() == first_day + Closures.is_closed.calls.size
-      and Closures.is_closed.calls.size <= carry_limit
+      and Closures.is_closed.calls.size <= carry_limit + extra_day
   }
 
-  // It isn't asked again once it has found an open day, or has failed.
+  // It isn't asked again once it has failed, or has found an open day that rounding doesn't leave.
   claim before Closures.is_closed(_) {
-    Closures.is_closed never returned false and Closures.is_closed never failed
+    (extra_day == 1 or Closures.is_closed never returned false) and Closures.is_closed never failed
   }
 
   claim if succeeds { Closures.is_closed(result.due.date) returned false }
@@ -94,7 +112,7 @@ pub fn by_any_answers(start: OfficeTime, hours: Hours, carry_limit: CarryLimit) 
   }
 
   // Nobody is refused a deadline unless their lookup said that every date in reach was closed.
-  claim if fails NoDeadline(_) {
+  claim if extra_day == 0 and fails NoDeadline(_) {
     every date: Date {
       if first_day <= date.day_number() <= first_day + carry_limit {
         Closures.is_closed(date) returned true
@@ -109,15 +127,22 @@ pub fn by_any_answers(start: OfficeTime, hours: Hours, carry_limit: CarryLimit) 
   deadline(start, hours, carry_limit, date => {
     _ = Closures.wait()
     Closures.is_closed(date)
-  })
+  }, round_up)
 }
 
+spec fn is_on_the_hour(clock: TimeOfDay) -> Bool { clock.ms_since_midnight() % 3_600_000 == 0 }
+
 // A call whose waits have no limit can't be proved to end, so this leaves out the wait.
-pub fn without_waiting(start: OfficeTime, hours: Hours, carry_limit: CarryLimit) -> Deadline {
+pub fn without_waiting(
+  start: OfficeTime,
+  hours: Hours,
+  carry_limit: CarryLimit,
+  round_up: Bool,
+) -> Deadline {
   claim never panics
   claim terminates
 
-  deadline(start, hours, carry_limit, date => Closures.is_closed(date))
+  deadline(start, hours, carry_limit, date => Closures.is_closed(date), round_up)
 }
 
 // The rest do the same for the office's wall clock, in any zone.
@@ -162,6 +187,7 @@ pub fn wall_clock_without_waiting(
   carry_limit: CarryLimit,
   time_zone: Zone,
   showing: Showing?,
+  round_up: Bool,
 ) -> WallClockDeadline {
   claim never panics
   claim terminates
@@ -173,6 +199,7 @@ pub fn wall_clock_without_waiting(
     time_zone,
     date => Closures.is_closed(date),
     showing,
+    round_up,
   )
 }
 
@@ -222,11 +249,7 @@ pub fn both_ways(
   spec offset = time_zone.offset_at(Moment.epoch()).seconds
   spec never_changes = every t: Moment { time_zone.offset_at(t).seconds == offset }
 
-  claim if succeeds and never_changes and every date: Date {
-    hour_periods.ask(date) never returned true or hour_periods.ask(date) never returned false
-  } {
-    result.0 == result.1
-  }
+  claim if succeeds and never_changes and keeps_its_answers() { result.0 == result.1 }
 
   spec began = start.date.at(start.clock) - offset * 1s
   prove if never_changes {
@@ -254,9 +277,7 @@ pub fn both_ways(
     }
   }
 
-  spec is_steady = never_changes and every date: Date {
-    hour_periods.ask(date) never returned true or hour_periods.ask(date) never returned false
-  }
+  spec is_steady = never_changes and keeps_its_answers()
 
   prove if never_changes {
     found.plain_sum.moment.micros() == began.micros() + hours * 3_600_000_000
@@ -302,4 +323,91 @@ pub fn both_ways(
       skipped: found.skipped,
     }),
   )
+}
+
+// Whether the lookup has given only one answer about each day.
+spec fn keeps_its_answers() -> Bool {
+  every date: Date {
+    hour_periods.ask(date) never returned true or hour_periods.ask(date) never returned false
+  }
+}
+
+// The last two ask without rounding and then with it, and compare the deadlines as a clerk would.
+
+pub fn with_and_without_rounding(
+  start: OfficeTime,
+  hours: Hours,
+  carry_limit: CarryLimit,
+) -> (Deadline, Deadline) {
+  claim if succeeds and keeps_its_answers() {
+    result.1.due >= result.0.due
+      and is_on_the_hour(result.1.due.clock)
+      and result.1.plain_sum == result.0.plain_sum
+  }
+
+  claim if succeeds and keeps_its_answers() and is_on_the_hour(result.0.due.clock) {
+    result.1.due == result.0.due
+  }
+
+  (
+    deadline(start, hours, carry_limit, date => Closures.is_closed(date)),
+    deadline(start, hours, carry_limit, date => Closures.is_closed(date), round_up: true),
+  )
+}
+
+pub fn wall_clock_with_and_without_rounding(
+  start: OfficeTime,
+  hours: Hours,
+  carry_limit: CarryLimit,
+  time_zone: Zone,
+  showing: Showing?,
+) -> (WallClockDeadline, WallClockDeadline) {
+  claim if succeeds and keeps_its_answers() {
+    result.1.due.moment >= result.0.due.moment
+      and is_on_the_hour(result.1.due.clock)
+      and result.1.plain_sum == result.0.plain_sum
+  }
+
+  plain = wall_clock_deadline(
+    start,
+    hours,
+    carry_limit,
+    time_zone,
+    date => Closures.is_closed(date),
+    showing,
+  )
+  rounded = wall_clock_deadline(
+    start,
+    hours,
+    carry_limit,
+    time_zone,
+    date => Closures.is_closed(date),
+    showing,
+    round_up: true,
+  )
+  prove rounded.plain_sum.moment == plain.plain_sum.moment
+  prove rounded.plain_sum.date == plain.plain_sum.date
+  prove rounded.plain_sum.clock == plain.plain_sum.clock
+  prove rounded.plain_sum == plain.plain_sum
+  prove every date: Date {
+    if plain.plain_sum.date <= date < plain.due.date {
+      plain.skipped[time.days_between(plain.plain_sum.date, date)] == date
+    }
+  }
+
+  prove every date: Date {
+    hour_periods.ask(date) returned true or not (plain.plain_sum.date <= date < plain.due.date)
+  }
+
+  prove hour_periods.ask(plain.due.date) returned false
+  spec carried = LocalTime { date: plain.due.date, time: plain.plain_sum.clock }
+  prove if keeps_its_answers() and time_zone.shows(plain.due.moment, carried) {
+    rounded.due.moment >= plain.due.moment
+  }
+
+  prove if keeps_its_answers() and not time_zone.shows(plain.due.moment, carried) {
+    rounded.due.moment >= plain.due.moment
+  }
+
+  (plain, rounded)
 }
