@@ -1,6 +1,6 @@
 # hour_periods
 
-A Stet package for periods that are stated in hours, such as a notice due 72 hours after service. It counts every hour, including nights and weekends. A deadline that lands on a closed day carries to the same time on the next open day, and comes with the days that it skipped. `deadline` counts in standard time, and `wall_clock_deadline` counts [by the office's clock](#by-the-offices-clock), through summer time.
+A Stet package for periods that are stated in hours, such as a notice due 72 hours after service. It counts every hour, including nights and weekends. A deadline that lands on a closed day carries to the same time on the next open day, and comes with the days that it skipped. `deadline` counts in standard time, and `wall_clock_deadline` counts [by the office's clock](#by-the-offices-clock), through summer time. Either can [round up to the whole hour](#rounding-up-to-the-whole-hour).
 
 Add it to a project, under a scope of your choice:
 
@@ -29,14 +29,15 @@ fn main() {
 demo/main.stet also shows why each day was closed, handles a failure, and explains deadlines that cross a clock change. Run it with `stet run demo/main.stet`.
 
 ## The call
-`deadline(start, hours, carry_limit, is_closed)` takes:
+`deadline(start, hours, carry_limit, is_closed, round_up)` takes:
 
 | | |
 |-|-|
 | `start` | A date and a clock time in the office's standard time. It may be on a closed day. Daylight saving isn't applied, so if your clocks change, use `wall_clock_deadline`. |
 | `hours` | Whole hours, 0 or more. Check a number from outside with `Hours.of(n)`, since passing a negative one panics. |
-| `carry_limit` | How many days the deadline may move, 0 or more. Saturday to Monday is 2. `CarryLimit.of(n)` checks one. |
+| `carry_limit` | How many closed days the deadline may pass over, 0 or more. Saturday to Monday is 2. `CarryLimit.of(n)` checks one. |
 | `is_closed` | Says whether a date is closed. It may read your data and files, and call operations that only read. It can't send an HTTP request, even a GET, so fetch a remote calendar before the call. It's asked once about each day, in order, from the day that the hours end until one is open or the limit is reached. |
+| `round_up` | Whether to [round the deadline up](#rounding-up-to-the-whole-hour). It's off if you leave it out. |
 
 It returns a `Deadline`, which has `due`, the `plain_sum` of the start and the hours, and the `skipped` dates in order. `start.plus_hours(hours)` gives the plain sum alone.
 
@@ -44,8 +45,8 @@ It returns a `Deadline`, which has `due`, the `plain_sum` of the start and the h
 
 | It fails with | When |
 |-|-|
-| `NoDeadline.no_open_day(first, last)` | Every day is closed from `first`, when the hours end, to `last`, at the limit. |
-| `NoDeadline.past_last_date` | The sum or the carry runs past 9999-12-31, the last day that a `Date` can hold. |
+| `NoDeadline.no_open_day(first, last)` | Every day is closed from `first`, when the hours end or where rounding lands, to `last`, at the limit. |
+| `NoDeadline.past_last_date` | The sum, the carry or the rounding runs past 9999-12-31, the last day that a `Date` can hold. |
 | Your lookup's own failure | The lookup fails, as it might for a year whose holidays it doesn't know. |
 
 If your lookup calls `deadline` itself, catch that call's `NoDeadline` inside the lookup, and fail with a type of your own. Otherwise it's passed on as it is, and looks like a refusal of the deadline that you asked for, though it's about other dates.
@@ -73,7 +74,7 @@ fn main() {
 }
 ```
 
-`wall_clock_deadline(start, hours, carry_limit, time_zone, is_closed, showing)` takes the hours, the limit and the lookup as `deadline` does, and:
+`wall_clock_deadline(start, hours, carry_limit, time_zone, is_closed, showing, round_up)` takes the hours, the limit, the lookup and `round_up` as `deadline` does, and:
 
 | | |
 |-|-|
@@ -103,12 +104,42 @@ It fails as `deadline` does, going by the dates on the office's clock, and also:
 
 A start is refused before the lookup is asked anything. NOTES.md has the rules for stranger clocks, such as one that goes back by more than a day.
 
+## Rounding up to the whole hour
+If your office counts a part of an hour as a whole one, pass `round_up: true` to either call.
+
+```stet
+import court/hour_periods { OfficeTime, deadline, wall_clock_deadline }
+import time { Date, TimeOfDay }
+import tzdata
+
+fn is_weekend(date: Date) -> Bool { date.weekday() >= 6 }
+
+fn main() {
+  served = OfficeTime {
+    date: Date { year: 2027, month: 1, day: 11 },
+    clock: TimeOfDay { hour: 10, minute: 23, second: 0, ms: 0 },
+  }
+
+  found = deadline(served, 72, 7, is_weekend, round_up: true)
+  Console.print("the hours end {found.plain_sum}")  // the hours end 2027-01-14 10:23:00
+  Console.print("due {found.due}")  // due 2027-01-14 11:00:00
+
+  kolkata = tzdata.load("Asia/Kolkata") else panic("that's a zone")
+  by_clock = wall_clock_deadline(served, 48, 7, kolkata, is_weekend, round_up: true)
+  Console.print("due {by_clock.due}")  // due 2027-01-13 11:00:00 +05:30
+}
+```
+
+The deadline is found as above, and then moves to the first moment at which the office's clock shows a whole hour, even if the clock changes in the meantime. One that's on the hour stays, and one that's a millisecond past goes to the next. `plain_sum` isn't rounded, and `changes` runs up to and including the rounded deadline. A call that fails without rounding fails in the same way with it.
+
+**A deadline after 23:00 rounds into the next day, and carries again if that's closed.** The lookup is asked about that day too. So with weekends closed, Thursday 23:30 becomes Friday 00:00, and Friday 23:30 becomes Monday 00:00, with Saturday and Sunday in `skipped`. If your office would read that as Friday 24:00, see the warning about 00:00 above. The limit counts all the days in `skipped`, and not the step over midnight. So a call that succeeds without rounding can fail with it, if no day is open within the limit, the lookup fails or the dates run out. NOTES.md has the rules for a clock that goes back over midnight or skips a date.
+
 ## What's proved
 **For any start and length,** the plain sum is exactly the start plus the hours, to the millisecond. `plus_hours` returns none only if that's after 9999-12-31. Every date and clock time is accepted as a start, and so is every length and limit of 0 or more.
 
 **The rest depends on the lookup,** and Stet proves a function that takes one only for the lookups that it's given. So proved.stet gives `deadline` two that stand in for yours, with any start, length and limit.
 
-Each time that it's asked, the first may wait for any length of time, and then give any answer or fail. For that one:
+Each time that it's asked, the first may wait for any length of time, and then give any answer or fail. For that one, without rounding:
 - The deadline is the plain sum if the lookup said that its day is open. Otherwise it's the same clock time on the first later day that the lookup said is open. So it's never on a day reported closed, and never earlier than the plain sum.
 - `skipped` is exactly the days from the plain sum's up to the deadline's, in order, and the lookup reported each as closed.
 - A deadline never moves more days than the limit.
@@ -116,10 +147,10 @@ Each time that it's asked, the first may wait for any length of time, and then g
 - If the lookup fails, so does the call, with that same failure. Otherwise the call fails only if the lookup said that every date within the limit is closed, or if the plain sum is after 9999-12-31.
 - The call doesn't panic, as long as the lookup doesn't. It ends, as long as the lookup ends and doesn't wait.
 
-The second is any fixed set of closed days. For that one, the deadline is never on a day in the set, and every day that it passed over is in the set. The call ends, doesn't panic, and succeeds exactly when some date within the limit is open.
+The second is any fixed set of closed days. For that one, without rounding, the deadline is never on a day in the set, and every day that it passed over is in the set. The call ends, doesn't panic, and succeeds exactly when some date within the limit is open.
 
 ### On the office's clock
-These are proved for any zone, start, length and limit, with the same two stand-ins:
+These are proved for any zone, start, length and limit, without rounding, and with the same two stand-ins:
 - The start is the moment at which the clock shows it, or the showing that you chose. If there's none, or you had to choose and didn't, the call fails in the way that says so, and the lookup is asked nothing.
 - The plain sum is exactly the hours after that moment. Its date, clock and offset are the zone's at its moment, and so are the deadline's.
 - The deadline is on the first date from the plain sum's that the lookup said is open, within the limit, and is never earlier than the plain sum. It's the plain sum if nothing was skipped. Otherwise it's the first showing of the same time after the plain sum, or if there's none, the jump or the millisecond before it, as in the table above.
@@ -128,11 +159,22 @@ These are proved for any zone, start, length and limit, with the same two stand-
 - Once it has a start, the call fails only if the lookup does, every date within the limit is closed, the clock jumps over the whole of the open day, or the plain sum or a later change of the zone is outside the years 0 to 9999.
 - In a zone whose clock never changes, both ways give the same dates, times and refusals, for a lookup that doesn't wait, fail or change its answer about a day.
 
+### With rounding
+These are proved both ways, for any zone, start, length and limit, and a lookup that may give any answer or fail:
+- The deadline is on a whole hour of the office's clock, on a day that the lookup said is open and never said is closed.
+- It's never earlier than the deadline without rounding, and the plain sum is the same, as long as the lookup doesn't change its answer about a day.
+- It's the first whole hour from the unrounded deadline on, unless the lookup said that hour's day is closed. Any later whole hour that it passes is on a closed day too, or on a date that the clock has gone back to.
+- `skipped` has just the days from the plain sum's on that the lookup said are closed, in order, and no more of them than the limit. No day is asked about twice.
+- `changes` has every change of offset after the start and up to the rounded deadline, and nothing else.
+- The call fails if the lookup does. It doesn't panic, and it ends, as long as the lookup doesn't panic, ends and doesn't wait.
+- In standard time, the only other failures are that the limit is used up on closed days, or that the dates run out. On the office's clock, a refusal for the limit names only closed days, but that it comes no sooner than it should is only tested.
+
 ### Where the proofs stop
 - **Your own lookup isn't in them.** `deadline` sees only a lookup's answers and failures, which is why the first stand-in is a good guide to yours. But that step is our reasoning, and not the prover's. Adding the package to your project proves nothing about your calls.
 - **They don't say that your lookup is right,** or that it ends or doesn't panic. If it forgets a holiday, a deadline can fall on that day.
 - **They don't say that your zone is right,** or up to date. They take its offsets as given.
 - **A day is open or closed as of when the lookup was asked.** A closure that's announced later needs a new call.
+- **With rounding on the office's clock,** the claims are about the answers of `ask`, the one-line function that calls your lookup. That rounding never goes round it is only tested.
 - **Neither stand-in calls `deadline` itself.** Lookups that do are only tested.
 - **They assume** the standard library's claims, such as those about dates and zones, that memory and time don't run out, and that nothing is canceled.
 
@@ -158,7 +200,7 @@ It proves hour_periods.stet, proved.stet and the demo as separate programs, and 
 
 | It says | That means |
 |-|-|
-| "Not proved, since this program doesn't build their code", of seven lines | These are the invariants of `deadline`'s loop, and two steps in `wall_clock_deadline`. The package alone has no lookup to prove them for. They're proved with proved.stet, and a false one fails the run. |
+| "Not proved, since this program doesn't build their code", of some lines | These are the invariants and steps in the functions that take a lookup. The package alone has no lookup to prove them for. They're proved with proved.stet, and a false one fails the run. |
 | "only for the closures and arguments that this program passes" | The demo's proof of the claims on `deadline` and `wall_clock_deadline` covers just the demo's calls. proved.stet proves the same claims for the two stand-ins. |
 | "if the code that importers hand over keeps to it" | These claims count or look back at the questions that `deadline` asks. A lookup that called `deadline` would add questions of its own. |
 | "Assumed" | The first stand-in returns, and doesn't panic or deadlock. The functions that two of the claims call, such as `Set.has`, return. |
@@ -173,7 +215,8 @@ That `hours` and `carry_limit` aren't negative, where the compiler can't tell fr
 
 ## What's only tested
 - Lookups that call `deadline`, and that a call ends when its lookup waits.
-- How times and failures are printed, that a `ZonedTime` compares by its moment, the demo, and the three examples on this page.
+- How times and failures are printed, that a `ZonedTime` compares by its moment, the demo, and the four examples on this page.
+- With rounding, that a call which fails without it fails in the same way, that both ways agree in a zone whose clock never changes, and that a lookup's failure on the office's clock arrives unchanged.
 - The answers in named zones, such as America/New_York, and that the answers in made-up zones agree with a model that looks at the clock every half hour.
 - That the date arithmetic agrees with a model that counts one hour at a time, with its own month lengths and leap years.
 

@@ -1,6 +1,6 @@
 #!/bin/sh
-# Tries README.md's three examples in a project that imports the package. The first two have to print
-# what their comments say. The third has to be proved, and refused if its lookup forgets the holidays.
+# Tries README.md's four examples in a project that imports the package. The first three have to print
+# what their comments say. The last has to be proved, and refused if its lookup forgets the holidays.
 set -eu
 
 package=$PWD
@@ -35,10 +35,18 @@ due 2027-11-08 09:23:00 -05:00
 2027-11-07 02:00:00 -04:00 became 2027-11-07 01:00:00 -05:00
 END
 
-example 3 > notice.stet
+example 3 > main.stet
+stet run main.stet > printed
+diff - printed <<END
+the hours end 2027-01-14 10:23:00
+due 2027-01-14 11:00:00
+due 2027-01-13 11:00:00 +05:30
+END
+
+example 4 > notice.stet
 stet prove notice.stet > report 2>&1 || true
 grep -q '^Proved  *2 claims' report && grep -q '^prove: .*passed' report || { cat report; exit 1; }
 
-example 3 | sed '/date =>/s/ or holidays.has(date)//' > notice.stet
+example 4 | sed '/date =>/s/ or holidays.has(date)//' > notice.stet
 stet prove notice.stet > report 2>&1 || true
 grep -q '^notice.stet:5: this claim is false' report || { cat report; exit 1; }
