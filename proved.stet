@@ -45,12 +45,8 @@ pub fn by_calendar(
     }
   }
 
-  // These tie what `deadline` claims about the lookup's answers to the calendar. The second keeps
-  // the proof of the first short.
+  // This ties what `deadline` claims about the lookup's answers to the calendar.
   claim every hour_periods.ask(date) returned answer { answer == closed.has(date) }
-  claim before hour_periods.ask(_) {
-    every hour_periods.ask(date) returned answer { answer == closed.has(date) }
-  }
 
   // Nobody is refused a deadline that exists.
   claim succeeds
