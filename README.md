@@ -151,30 +151,32 @@ The second is any fixed set of closed days. For that one, without rounding, the 
 
 ### On the office's clock
 These are proved for any zone, start, length and limit, without rounding, and with the same two stand-ins:
-- The start is the moment at which the clock shows it, or the showing that you chose. If there's none, or you had to choose and didn't, the call fails in the way that says so, and the lookup is asked nothing.
+- The start is the moment at which the clock shows it, or the showing that you chose. If the clock skips it, or shows it twice and `showing` is `none`, the call fails and says which, and the lookup is asked nothing. That leaving `showing` out means `none` is neither proved nor tested.
 - The plain sum is exactly the hours after that moment. Its date, clock and offset are the zone's at its moment, and so are the deadline's.
 - The deadline is on the first date from the plain sum's that the lookup said is open, within the limit, and is never earlier than the plain sum. It's the plain sum if nothing was skipped. Otherwise it's the first showing of the same time after the plain sum, or if there's none, the jump or the millisecond before it, as in the table above.
-- What's said above about `skipped`, how the lookup is asked, its failures, panics and ending holds here too, for the first stand-in.
+- For the first stand-in, these are as in standard time: what's in `skipped`, which days the lookup is asked about, that its failure is passed on, and that the call ends and doesn't panic.
 - `changes` has every change of offset after the start and up to the deadline, in order, with the right times, and nothing else.
 - Once it has a start, the call fails only if the lookup does, every date within the limit is closed, the clock jumps over the whole of the open day, or the plain sum or a later change of the zone is outside the years 0 to 9999.
 - In a zone whose clock never changes, both ways give the same dates, times and refusals, for a lookup that doesn't wait, fail or change its answer about a day.
 
 ### With rounding
-These are proved both ways, for any zone, start, length and limit, and a lookup that may give any answer or fail:
+These are proved in standard time and on the office's clock, for any zone, start, length and limit. The lookup may give any answer or fail, but doesn't wait.
 - The deadline is on a whole hour of the office's clock, on a day that the lookup said is open and never said is closed.
 - It's never earlier than the deadline without rounding, and the plain sum is the same, as long as the lookup doesn't change its answer about a day.
-- It's the first whole hour from the unrounded deadline on, unless the lookup said that hour's day is closed. Any later whole hour that it passes is on a closed day too, or on a date that the clock has gone back to.
-- `skipped` has just the days from the plain sum's on that the lookup said are closed, in order, and no more of them than the limit. No day is asked about twice.
+- It's the first whole hour at or after the unrounded deadline, if that hour's day is open. Otherwise it's the next whole hour on an open day, though it may pass over a date that the clock has gone back to.
+- `skipped` lists, in order, the days that the lookup said are closed, apart from any before the plain sum's. There are no more of them than the limit, and no day is asked about twice.
 - `changes` has every change of offset after the start and up to the rounded deadline, and nothing else.
-- The call fails if the lookup does. It doesn't panic, and it ends, as long as the lookup doesn't panic, ends and doesn't wait.
-- In standard time, the only other failures are that the limit is used up on closed days, or that the dates run out. On the office's clock, a refusal for the limit names only closed days, but that it comes no sooner than it should is only tested.
+- The call fails if the lookup does. It ends and doesn't panic, as long as that's true of the lookup.
+- In standard time, it otherwise fails only if closed days use up the limit, or the dates run out.
+
+**On the office's clock, it's only tested that a call which rounds gets your whole limit.** The proofs say that the days in a `no_open_day` failure are closed. They don't rule out giving up at the first closed day.
 
 ### Where the proofs stop
 - **Your own lookup isn't in them.** `deadline` sees only a lookup's answers and failures, which is why the first stand-in is a good guide to yours. But that step is our reasoning, and not the prover's. Adding the package to your project proves nothing about your calls.
 - **They don't say that your lookup is right,** or that it ends or doesn't panic. If it forgets a holiday, a deadline can fall on that day.
 - **They don't say that your zone is right,** or up to date. They take its offsets as given.
 - **A day is open or closed as of when the lookup was asked.** A closure that's announced later needs a new call.
-- **With rounding on the office's clock,** the claims are about the answers of `ask`, the one-line function that calls your lookup. That rounding never goes round it is only tested.
+- **With rounding on the office's clock,** the proofs see your lookup only through a helper, `ask`. It's only tested that rounding never calls your lookup directly.
 - **Neither stand-in calls `deadline` itself.** Lookups that do are only tested.
 - **They assume** the standard library's claims, such as those about dates and zones, that memory and time don't run out, and that nothing is canceled.
 
@@ -194,6 +196,8 @@ pub fn notice_due(served: OfficeTime, holidays: Set<Date>) -> Deadline {
   deadline(served, hours: 72, carry_limit: 7, date => date.weekday() >= 6 or holidays.has(date))
 }
 ```
+
+These claims also prove for `deadline` with rounding, and for `wall_clock_deadline` without it. For `wall_clock_deadline` with rounding, the prover finds no proof, so test your function instead.
 
 ### Reading what `stet prove` prints here
 It proves hour_periods.stet, proved.stet and the demo as separate programs, and prints their caveats together. `stet prove proved.stet` shows just the proofs that are described above.
@@ -216,7 +220,8 @@ That `hours` and `carry_limit` aren't negative, where the compiler can't tell fr
 ## What's only tested
 - Lookups that call `deadline`, and that a call ends when its lookup waits.
 - How times and failures are printed, that a `ZonedTime` compares by its moment, the demo, and the four examples on this page.
-- With rounding, that a call which fails without it fails in the same way, that both ways agree in a zone whose clock never changes, and that a lookup's failure on the office's clock arrives unchanged.
+- With rounding, that a call which fails without it fails in the same way, and that both ways agree in a zone whose clock never changes.
+- With rounding on the office's clock, that a call gets your whole limit, and that a lookup's failure arrives unchanged.
 - The answers in named zones, such as America/New_York, and that the answers in made-up zones agree with a model that looks at the clock every half hour.
 - That the date arithmetic agrees with a model that counts one hour at a time, with its own month lengths and leap years.
 
