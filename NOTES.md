@@ -1,9 +1,5 @@
 # Notes
 
-## Open questions about the spec
-- **What if rounding up lands on a closed day?** The ticket would round Friday 23:30 to Saturday 00:00, but rules 3 and 7 forbid that. For now it carries on to Monday 00:00, which keeps those rules and the ticket's own. An office that reads it as Friday 24:00 would be 48 hours late.
-- **Does rounding past midnight use up a day of the limit?** For now it doesn't, since only passing over a closed day is a carry. So with a limit of 0, Thursday 23:30 rounds to Friday 00:00, a date later than the plain sum's.
-
 ## Rules that must always hold
 They hold in standard time and on my office's clock. There, a day is a date on that clock, however long it is. Rules 1 and 2 give the deadline before any rounding.
 
@@ -13,16 +9,17 @@ They hold in standard time and on my office's clock. There, a day is a date on t
 4. I'm shown every day that was skipped, and my calendar said that each of them was closed.
 5. A deadline is never carried further than my limit. If no open day comes within it, the call fails.
 6. Computing a deadline never alters my calendar.
-7. 00:00 belongs to the day that it begins.
+7. 00:00 belongs to the day that it begins, whether the hours end there or rounding reaches it. It's never 24:00 of the day before.
 8. If my lookup fails, I get its failure unchanged.
 9. A clock change never adds time to my period or takes any away: the plain sum is exactly my hours after the start.
 10. My start is never guessed. If my clock skips it, or shows it twice and I haven't said which I mean, the call fails before my lookup is asked anything.
 11. I'm shown every change of my clock's offset after the start, up to and including the deadline's moment, in order.
 12. In a zone whose clock never changes, both ways of asking give the same dates, times and failures.
-13. When I ask for rounding, my deadline is on a whole hour of my office's clock. It's the first from the unrounded deadline on, unless that's on a closed day. Then it carries to the first whole hour of the next open day, and both carries share my limit.
+13. When I ask for rounding, my deadline is on a whole hour of my office's clock. It's the first from the unrounded deadline on, unless that's on a closed day. Then it carries to the first whole hour of the next open day, so with weekends closed, Friday 23:30 becomes Monday 00:00. Both carries share my limit.
 14. Rounding never makes my deadline earlier, and never changes the plain sum.
 15. A call that fails without rounding fails in the same way with it.
 16. Nothing is rounded unless I ask.
+17. Rounding's step over midnight uses none of my limit. With a limit of 0, Thursday 23:30 rounds to Friday 00:00 if both days are open.
 
 ## Other rules
 These only arise when a deadline is rounded across a rare change of the clock.

@@ -173,6 +173,20 @@ test "rounding into a closed day carries to the next open one" with Closures = W
   )
 }
 
+test "Friday 23:30 rounds to Monday 00:00, and Thursday 23:30 to Friday with a limit of 0" {
+  expect deadline(at("2027-01-12", "23:30"), 72, 7, is_weekend, round_up: true) == Deadline {
+    due: at("2027-01-18", "00:00"),
+    plain_sum: at("2027-01-15", "23:30"),
+    skipped: [day("2027-01-16"), day("2027-01-17")],
+  }
+
+  expect deadline(at("2027-01-11", "23:30"), 72, 0, is_weekend, round_up: true) == Deadline {
+    due: at("2027-01-15", "00:00"),
+    plain_sum: at("2027-01-14", "23:30"),
+    skipped: [],
+  }
+}
+
 fn is_weekend_or_tuesday(date: Date) -> Bool { is_weekend(date) or date.weekday() == 2 }
 
 test "the carries before and after rounding share the limit" {
