@@ -9,21 +9,40 @@ cd "$project"
 stet new . web > /dev/null
 stet add "$package" court/hour_periods > /dev/null
 
+# Saves the page that it's given, with what the lookups below need to reach a calendar.
+save_page() {
+  { printf 'import %s\n' page web zone; cat; cat <<'END'; } > site/src/app.stet
+
+port Office at "/" {
+  is_closed(day: Text) -> Bool at "GET /closed/{day}"
+  reopen(day: Text) at "DELETE /closed/{day}"
+}
+
+fn forget(date: Date) { @closed.retain(other => other != date) }
+
+action start_to_forget(date: Date) { forget(date) }
+
+port Clerk { look_up(date: Date) readonly }
+
+type Forgetful {}
+
+Forgetful is Clerk {
+  fn look_up(self, date: Date) { forget(date) }
+}
+
+with Clerk = Forgetful {}
+END
+}
+
 # Writes a page whose button makes $call, with a lookup that has the given body.
 ask_from_button() {
-  cat > site/src/app.stet <<END
+  save_page <<END
 import court/hour_periods { OfficeTime }
 import time { Date, TimeOfDay }
-import web
-import zone
 
 const served = OfficeTime {
   date: Date { year: 2027, month: 1, day: 11 },
   clock: TimeOfDay { hour: 10, minute: 0, second: 0, ms: 0 },
-}
-
-port Office at "/" {
-  is_closed(day: Text) -> Bool at "GET /closed/{day}"
 }
 
 var closed: List<Date> = [Date { year: 2027, month: 1, day: 14 }]
@@ -87,10 +106,13 @@ expect_working() {
   stet test > report 2>&1 || complain "a lookup that runs \`$1\` should work"
 }
 
-expect_harmless() {
-  ask_from_button "$1"
-  if stet check > report 2>&1; then
-    stet test > report 2>&1 || complain "a lookup that runs \`$1\` should be refused, or harmless"
+# The lookup has to be refused for what it does, and not for a slip in this script.
+expect_refused() {
+  ask_from_button "$1; false"
+  stet check > report 2>&1 || true
+  codes=$(sed -n 's/^site[^ ]* error: \([a-z-]*\):.*/\1/p' report)
+  if [ -z "$codes" ] || echo "$codes" | grep -Evqx 'changes-state|effect-not-allowed|waits-here'; then
+    complain "a lookup that runs \`$1\` should be refused"
   fi
 }
 
@@ -99,8 +121,17 @@ for call in 'deadline(served, 72, 7' 'wall_clock_deadline(served, 72, 7, zone.Zo
   expect_working 'await Office.is_closed("{date}")'
   expect_working 'await web.get_text("/closed/{date}") is :ok("true")'
 
-  expect_harmless 'was = @closed.has(date); @closed.retain(other => other != date); was'
-  expect_harmless '_ = await web.send("/closed/{date}", web.Request { method: "DELETE" }); date.day == 14'
+  # A calendar may be in a var, on a server or in the browser, or behind one of the page's buttons.
+  expect_refused '@closed.retain(other => other != date)'
+  expect_refused '@closed = [date]'
+  expect_refused 'forget(date)'
+  expect_refused 'start_to_forget(date)'
+  expect_refused 'Clerk.look_up(date)'
+  expect_refused '_ = await web.send("/closed/{date}", web.Request { method: "DELETE" })'
+  expect_refused '_ = await web.send_json("PUT", "/closed", "[]")'
+  expect_refused 'await Office.reopen("{date}")'
+  expect_refused '_ = page.Storage.set(:local, "{date}", none)'
+  expect_refused 'page.Window.click_match("#reopen-{date}", 0)'
 done
 
 exit $status
