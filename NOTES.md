@@ -8,7 +8,7 @@ They hold in standard time and on my office's clock. There, a day is a date on t
 3. My deadline is never on a closed day, and never earlier than the plain sum.
 4. I'm shown every day that was skipped, and my calendar said that each of them was closed.
 5. A deadline is never carried further than my limit. If no open day comes within it, the call fails.
-6. Computing a deadline never alters my calendar.
+6. Computing a deadline never alters my calendar. In a web page, a lookup that would alter it is only sure to be refused if I ask from a `live` value, as README.md shows. If I ask in any other way there, it's up to me that my lookup only reads. In any program, it's also up to me that code outside Stet only reads if its operation says so. README.md has to tell me both plainly.
 7. 00:00 belongs to the day that it begins, whether the hours end there or rounding reaches it. It's never 24:00 of the day before.
 8. If my lookup fails, I get its failure unchanged.
 9. A clock change never adds time to my period or takes any away: the plain sum is exactly my hours after the start.

@@ -36,7 +36,7 @@ demo/main.stet also shows why each day was closed, handles a failure, and explai
 | `start` | A date and a clock time in the office's standard time. It may be on a closed day. Daylight saving isn't applied, so if your clocks change, use `wall_clock_deadline`. |
 | `hours` | Whole hours, 0 or more. Check a number from outside with `Hours.of(n)`, since passing a negative one panics. |
 | `carry_limit` | How many closed days the deadline may pass over, 0 or more. Saturday to Monday is 2. `CarryLimit.of(n)` checks one. |
-| `is_closed` | Says whether a date is closed. It may read your data and files, and call operations that only read. It can't send an HTTP request, even a GET, so fetch a remote calendar before the call. It's asked once about each day, in order, from the day that the hours end until one is open or the limit is reached. |
+| `is_closed` | Says whether a date is closed. It may read your data and files, and call operations that only read. Outside a web page it can't change your calendar or send an HTTP request, even a GET, so fetch a remote calendar before the call. **In a web page it can do both,** unless you [ask from a live value](#in-a-web-page). It's asked once about each day, in order, from the day that the hours end until one is open or the limit is reached. |
 | `round_up` | Whether to [round the deadline up](#rounding-up-to-the-whole-hour). It's off if you leave it out. |
 
 It returns a `Deadline`, which has `due`, the `plain_sum` of the start and the hours, and the `skipped` dates in order. `start.plus_hours(hours)` gives the plain sum alone.
@@ -134,6 +134,46 @@ The deadline is found as above, and then moves to the first moment at which the 
 
 **A deadline after 23:00 rounds into the next day, and carries again if that's closed.** The lookup is asked about that day too. So with weekends closed, Thursday 23:30 becomes Friday 00:00, and Friday 23:30 becomes Monday 00:00, with Saturday and Sunday in `skipped`. If your office would read that as Friday 24:00, see the warning about 00:00 above. The limit counts all the days in `skipped`, and not the step over midnight. So a call that succeeds without rounding can fail with it, if no day is open within the limit, the lookup fails or the dates run out. NOTES.md has the rules for a clock that goes back over midnight or skips a date.
 
+## In a web page
+**In a web page, keeping your calendar unchanged is up to you, unless you ask as this example does.** If you ask from a handler, an action or a task, the compiler accepts a lookup that edits a `var`, starts an action, changes the document or sends any request by `web.send`, even a DELETE. If that removes a closure, your next deadline can fall on the closed day. The package can't refuse those lookups without also refusing the ones that only read a `var` or send a GET.
+
+So make the call from a `live` value. The compiler then refuses a lookup that changes anything, itself or through other Stet code. If it does, mend the lookup, and don't follow the error's advice to use a `var` or a handler, which would drop the check.
+
+```stet
+import court/hour_periods { Hours, OfficeTime, deadline }
+import time { Date, TimeOfDay }
+
+const served = OfficeTime {
+  date: Date { year: 2027, month: 1, day: 11 },
+  clock: TimeOfDay { hour: 10, minute: 0, second: 0, ms: 0 },
+}
+
+var closed: List<Date> = [Date { year: 2027, month: 1, day: 14 }]
+var hours: Hours = 72
+
+fn is_closed(date: Date) -> Bool { @closed.has(date) }
+
+fn explain() -> Text {
+  found = deadline(served, @hours, 7, is_closed) catch why { return "no deadline: {why}" }
+  "due {found.due}, skipping {found.skipped}"
+}
+
+// Because this is `live`, nothing that it calls can alter the calendar.
+live answer = explain()  // due 2027-01-15 10:00:00, skipping [2027-01-14]
+
+view Page() {
+  <main>
+    <label>"Hours " <input inputmode="numeric" value={edit @hours}/></label>
+    <p role="status">{@answer}</p>
+    <ul>
+      for date in @closed { <li>"{date} is closed"</li> }
+    </ul>
+  </main>
+}
+```
+
+It's the same for `wall_clock_deadline`. A handler may read `@answer`, which follows the hours and the calendar as they change. A live value can't wait or send a request, so fetch a remote calendar into a `var` first.
+
 ## What's proved
 **For any start and length,** the plain sum is exactly the start plus the hours, to the millisecond. `plus_hours` returns none only if that's after 9999-12-31. Every date and clock time is accepted as a start, and so is every length and limit of 0 or more.
 
@@ -210,16 +250,18 @@ It proves hour_periods.stet, proved.stet and the demo as separate programs, and 
 | "Assumed" | The first stand-in returns, and doesn't panic or deadlock. The functions that two of the claims call, such as `Set.has`, return. |
 
 ## What the compiler checks
-Computing a deadline never alters your calendar. That holds for every lookup, yours too, because the parameter is a `readonly fn` and the package itself uses no port. A lookup doesn't compile if it edits a variable that it captures, calls an operation whose provider changes anything (itself or through another port), or writes a file. The compiler goes by what your provider does, so one that only reads is allowed even if the operation doesn't say `readonly`. It may still log, print, and use the clock and random numbers. If code outside Stet provides a `readonly` operation, the compiler takes its word.
+Outside a web page, computing a deadline never alters your calendar. That holds for every lookup there, yours too, because the parameter is a `readonly fn` and the package itself uses no port. A lookup doesn't compile if it edits a variable that it captures, calls an operation whose provider changes anything (itself or through another port), or writes a file. The compiler goes by what your provider does, so one that only reads is allowed even if the operation doesn't say `readonly`. It may still log, print, and use the clock and random numbers. If code outside Stet provides a `readonly` operation, the compiler takes its word.
 
-No claim states this rule, so test/calendar_is_unchanged.sh checks that those lookups are still refused.
+**In a web page, that's only checked if you [ask from a live value](#in-a-web-page).** Otherwise the package itself still changes nothing, but your lookup can, and it's up to you that it doesn't.
+
+No claim states this rule, so test/calendar_is_unchanged.sh and test/calendar_in_a_page.sh check that those lookups are still refused.
 
 ## What's checked at run time
 That `hours` and `carry_limit` aren't negative, where the compiler can't tell from your code. A negative one panics.
 
 ## What's only tested
 - Lookups that call `deadline`, and that a call ends when its lookup waits.
-- How times and failures are printed, that a `ZonedTime` compares by its moment, the demo, and the four examples on this page.
+- How times and failures are printed, that a `ZonedTime` compares by its moment, the demo, and the five examples on this page.
 - With rounding, that a call which fails without it fails in the same way, and that both ways agree in a zone whose clock never changes.
 - With rounding on the office's clock, that a call gets your whole limit, and that a lookup's failure arrives unchanged.
 - The answers in named zones, such as America/New_York, and that the answers in made-up zones agree with a model that looks at the clock every half hour.

@@ -57,6 +57,9 @@ NoDeadline is Shown {
 // `is_closed` is asked once about each day, in order, from the day of the plain sum until one is
 // open. If it fails, as it might for a year whose holidays it doesn't know, so does this.
 //
+// In a web page, `readonly` doesn't stop `is_closed` from editing a var or sending a request that
+// writes. To have the compiler refuse that, call this from a live value.
+//
 // With `round_up`, the deadline then moves on to the next whole hour, unless it's on one. If that's
 // midnight, the lookup is asked about the new day, and the deadline carries again if it's closed.
 pub fn deadline<E>(

@@ -1,5 +1,7 @@
 #!/bin/sh
 # Rule 6 in a web page, where the compiler allows a `readonly fn` more than it does elsewhere.
+# A lookup that only reads has to work in README.md's page, and from a button too. One that changes
+# anything has to be refused in README.md's page.
 set -eu
 
 package=$PWD
@@ -34,6 +36,32 @@ with Clerk = Forgetful {}
 END
 }
 
+await_for() { case $1 in *await*) echo await ;; esac; }
+
+# Writes README.md's page, with its call changed to $call, and its lookup to the given body.
+ask_as_readme_shows() {
+  awk -v wanted=4 -f "$package/test/readme_example.awk" "$package/README.md" | sed "
+    s|= deadline(served, @hours, 7|= $(await_for "$1") hour_periods.$call|
+    s|= explain()|= $(await_for "$1") explain()|
+    /^fn is_closed/s|@closed.has(date)|$1|
+  " | save_page
+
+  cat > site/src/app.tests <<END
+import test_tabs { css, open_tab }
+
+test "asking twice gives one answer, and keeps the closure" with test_tabs {
+  tab = open_tab("/")
+  for _ in 0..2 {
+    expect tab.texts(css("p")) == ["due 2027-01-15 10:00:00$offset, skipping [2027-01-14]"]
+    expect tab.texts(css("li")) == ["2027-01-14 is closed"]
+    tab.type("Hours", "24")
+    expect tab.texts(css("p")) == ["due 2027-01-12 10:00:00$offset, skipping []"]
+    tab.type("Hours", "72")
+  }
+}
+END
+}
+
 # Writes a page whose button makes $call, with a lookup that has the given body.
 ask_from_button() {
   save_page <<END
@@ -46,6 +74,7 @@ const served = OfficeTime {
 }
 
 var closed: List<Date> = [Date { year: 2027, month: 1, day: 14 }]
+var hours = 72
 var answers: List<Text> = []
 
 fn is_closed(date: Date) -> Bool { $1 }
@@ -53,7 +82,7 @@ fn is_closed(date: Date) -> Bool { $1 }
 action ask() {
   queue if running
 
-  found = $(case $1 in *await*) echo await;; esac) hour_periods.$call, is_closed)
+  found = $(await_for "$1") hour_periods.$call, is_closed)
   @answers.push("{found.due.date} {found.due.clock} after {found.skipped}")
 }
 
@@ -102,13 +131,13 @@ complain() {
 }
 
 expect_working() {
-  ask_from_button "$1"
-  stet test > report 2>&1 || complain "a lookup that runs \`$1\` should work"
+  "$1" "$2"
+  stet test > report 2>&1 || complain "a lookup that runs \`$2\` should work with $1"
 }
 
 # The lookup has to be refused for what it does, and not for a slip in this script.
 expect_refused() {
-  ask_from_button "$1; false"
+  ask_as_readme_shows "$1; false"
   stet check > report 2>&1 || true
   codes=$(sed -n 's/^site[^ ]* error: \([a-z-]*\):.*/\1/p' report)
   if [ -z "$codes" ] || echo "$codes" | grep -Evqx 'changes-state|effect-not-allowed|waits-here'; then
@@ -116,10 +145,14 @@ expect_refused() {
   fi
 }
 
-for call in 'deadline(served, 72, 7' 'wall_clock_deadline(served, 72, 7, zone.Zone.new_utc()'; do
-  expect_working '@closed.has(date)'
-  expect_working 'await Office.is_closed("{date}")'
-  expect_working 'await web.get_text("/closed/{date}") is :ok("true")'
+# Takes the call's text as far as its lookup, and what it prints after a time.
+try_call() {
+  call=$1 offset=$2
+
+  expect_working ask_as_readme_shows '@closed.has(date)'
+  expect_working ask_from_button     '@closed.has(date)'
+  expect_working ask_from_button     'await Office.is_closed("{date}")'
+  expect_working ask_from_button     'await web.get_text("/closed/{date}") is :ok("true")'
 
   # A calendar may be in a var, on a server or in the browser, or behind one of the page's buttons.
   expect_refused '@closed.retain(other => other != date)'
@@ -132,6 +165,9 @@ for call in 'deadline(served, 72, 7' 'wall_clock_deadline(served, 72, 7, zone.Zo
   expect_refused 'await Office.reopen("{date}")'
   expect_refused '_ = page.Storage.set(:local, "{date}", none)'
   expect_refused 'page.Window.click_match("#reopen-{date}", 0)'
-done
+}
+
+try_call 'deadline(served, @hours, 7' ''
+try_call 'wall_clock_deadline(served, @hours, 7, zone.Zone.new_utc()' ' +00:00'
 
 exit $status

@@ -2,6 +2,7 @@
 # Rule 6: computing a deadline never alters my calendar. The compiler keeps that rule, so a Stet test
 # can't try to break it. This imports the package as a user would, and keeps a calendar in each of
 # three places. A lookup that reads it has to compile, and one that changes it has to be refused.
+# calendar_in_a_page.sh does the same for a web page.
 set -eu
 
 package=$PWD

@@ -1,6 +1,7 @@
 #!/bin/sh
-# Tries README.md's four examples in a project that imports the package. The first three have to print
-# what their comments say. The last has to be proved, and refused if its lookup forgets the holidays.
+# Tries README.md's examples in a project that imports the package. The first three have to print
+# what their comments say. The fourth is a page, which calendar_in_a_page.sh tries. The last has to
+# be proved, and refused if its lookup forgets the holidays.
 set -eu
 
 package=$PWD
@@ -10,14 +11,7 @@ cd "$project"
 head -n 1 "$package/package.stet" > package.stet
 stet add "$package" court/hour_periods > /dev/null
 
-# Prints the README's Stet example that has the given number.
-example() {
-  awk -v wanted="$1" '
-    /^```$/ { inside = 0 }
-    inside && number == wanted
-    /^```stet$/ { inside = 1; number++ }
-  ' "$package/README.md"
-}
+example() { awk -v wanted="$1" -f "$package/test/readme_example.awk" "$package/README.md"; }
 
 example 1 > main.stet
 stet run main.stet > printed
@@ -43,10 +37,10 @@ due 2027-01-14 11:00:00
 due 2027-01-13 11:00:00 +05:30
 END
 
-example 4 > notice.stet
+example 5 > notice.stet
 stet prove notice.stet > report 2>&1 || true
 grep -q '^Proved  *2 claims' report && grep -q '^prove: .*passed' report || { cat report; exit 1; }
 
-example 4 | sed '/date =>/s/ or holidays.has(date)//' > notice.stet
+example 5 | sed '/date =>/s/ or holidays.has(date)//' > notice.stet
 stet prove notice.stet > report 2>&1 || true
 grep -q '^notice.stet:5: this claim is false' report || { cat report; exit 1; }
