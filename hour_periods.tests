@@ -417,6 +417,21 @@ test "a skipped or unclear start fails before the lookup is asked" with Closures
   expect Closures.is_closed never called
 }
 
+// This can't go through a helper, since one that passed `showing` on would hide its default.
+test "a repeated start fails if the caller leaves out which is meant" with Closures = Weekends {} {
+  repeated = at("2027-11-07", "01:30")
+  expect wall_clock_deadline(
+    repeated,
+    48,
+    7,
+    new_york(),
+    date => Closures.is_closed(date),
+    round_up: each(false, true),
+  ) fails ClockProblem.shown_twice(repeated)
+
+  expect Closures.is_closed never called
+}
+
 test "the caller says which showing of a repeated start is meant" {
   first = in_new_york(at("2027-11-07", "01:30"), 24, is_weekend, :first)
   second = in_new_york(at("2027-11-07", "01:30"), 24, is_weekend, :second)
