@@ -191,7 +191,7 @@ The second is any fixed set of closed days. For that one, without rounding, the 
 
 ### On the office's clock
 These are proved for any zone, start, length and limit, without rounding, and with the same two stand-ins:
-- The start is the moment at which the clock shows it, or the showing that you chose. If the clock skips it, or shows it twice and `showing` is `none`, the call fails and says which, and the lookup is asked nothing. That leaving `showing` out means `none` is neither proved nor tested.
+- The start is the moment at which the clock shows it, or the showing that you chose. If the clock skips it, or shows it twice and `showing` is `none`, the call fails and says which, and the lookup is asked nothing. A start that's shown twice is refused in that way if you leave `showing` out too, with or without rounding, for a lookup that doesn't wait.
 - The plain sum is exactly the hours after that moment. Its date, clock and offset are the zone's at its moment, and so are the deadline's.
 - The deadline is on the first date from the plain sum's that the lookup said is open, within the limit, and is never earlier than the plain sum. It's the plain sum if nothing was skipped. Otherwise it's the first showing of the same time after the plain sum, or if there's none, the jump or the millisecond before it, as in the table above.
 - For the first stand-in, these are as in standard time: what's in `skipped`, which days the lookup is asked about, that its failure is passed on, and that the call ends and doesn't panic.

@@ -231,6 +231,34 @@ pub fn wall_clock_by_calendar(
   wall_clock_deadline(start, hours, carry_limit, time_zone, date => closed.has(date), showing)
 }
 
+// The others pass `showing` on, so they'd stay true if leaving it out came to mean a guess.
+pub fn wall_clock_without_showing(
+  start: OfficeTime,
+  hours: Hours,
+  carry_limit: CarryLimit,
+  time_zone: Zone,
+  round_up: Bool,
+) -> WallClockDeadline {
+  spec served = LocalTime { date: start.date, time: start.clock }
+  spec is_shown_twice = any first: Moment {
+    time_zone.shows(first, served)
+      and any second: Moment { first < second and time_zone.shows(second, served) }
+  }
+
+  // A caller who doesn't say which start they mean is refused, just when there's more than one.
+  claim (fails ClockProblem.shown_twice(start)) == is_shown_twice
+  claim if is_shown_twice { Closures.is_closed never called }
+
+  wall_clock_deadline(
+    start,
+    hours,
+    carry_limit,
+    time_zone,
+    date => Closures.is_closed(date),
+    round_up: round_up,
+  )
+}
+
 pub type Outcome = found(Deadline) | refused(NoDeadline) | clock_problem
 
 // Asks both ways. In a zone whose clock never changes, they give the same dates, times and
