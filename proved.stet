@@ -356,6 +356,46 @@ spec fn keeps_its_answers() -> Bool {
   }
 }
 
+// These two state a calendar's rules as an importer has to, without naming the private `ask`.
+
+pub fn rounded_by_calendar(
+  start: OfficeTime,
+  hours: Hours,
+  carry_limit: CarryLimit,
+  closed: Set<Date>,
+) -> Deadline {
+  claim if succeeds { not closed.has(result.due.date) }
+  claim if succeeds {
+    every date in result.skipped { closed.has(date) }
+  }
+
+  deadline(start, hours, carry_limit, date => closed.has(date), round_up: true)
+}
+
+pub fn wall_clock_rounded_by_calendar(
+  start: OfficeTime,
+  hours: Hours,
+  carry_limit: CarryLimit,
+  time_zone: Zone,
+  showing: Showing?,
+  closed: Set<Date>,
+) -> WallClockDeadline {
+  claim if succeeds { not closed.has(result.due.date) }
+  claim if succeeds {
+    every date in result.skipped { closed.has(date) }
+  }
+
+  wall_clock_deadline(
+    start,
+    hours,
+    carry_limit,
+    time_zone,
+    date => closed.has(date),
+    showing,
+    round_up: true,
+  )
+}
+
 // The last two ask without rounding and then with it, and compare the deadlines as a clerk would.
 
 pub fn with_and_without_rounding(
