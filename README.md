@@ -208,6 +208,7 @@ These are proved in standard time and on the office's clock, for any zone, start
 - `changes` has every change of offset after the start and up to the rounded deadline, and nothing else.
 - The call fails if the lookup does. It ends and doesn't panic, as long as that's true of the lookup.
 - In standard time, it otherwise fails only if closed days use up the limit, or the dates run out.
+- For any fixed set of closed days, the deadline is never on a day in the set, and every day in `skipped` is in it.
 
 **On the office's clock, it's only tested that a call which rounds gets your whole limit.** The proofs say that the days in a `no_open_day` failure are closed. They don't rule out giving up at the first closed day.
 
@@ -216,7 +217,7 @@ These are proved in standard time and on the office's clock, for any zone, start
 - **They don't say that your lookup is right,** or that it ends or doesn't panic. If it forgets a holiday, a deadline can fall on that day.
 - **They don't say that your zone is right,** or up to date. They take its offsets as given.
 - **A day is open or closed as of when the lookup was asked.** A closure that's announced later needs a new call.
-- **With rounding on the office's clock,** the proofs see your lookup only through a helper, `ask`. It's only tested that rounding never calls your lookup directly.
+- **With rounding on the office's clock,** the proofs of what your lookup is asked see it only through a helper, `ask`. It's only tested that rounding never calls your lookup directly.
 - **Neither stand-in calls `deadline` itself.** Lookups that do are only tested.
 - **They assume** the standard library's claims, such as those about dates and zones, that memory and time don't run out, and that nothing is canceled.
 
@@ -237,7 +238,7 @@ pub fn notice_due(served: OfficeTime, holidays: Set<Date>) -> Deadline {
 }
 ```
 
-These claims also prove for `deadline` with rounding, and for `wall_clock_deadline` without it. For `wall_clock_deadline` with rounding, the prover finds no proof, so test your function instead.
+The same two claims prove for `wall_clock_deadline` in any zone, with or without rounding, and need no extra lines. That can take a minute or two the first time. They also prove for `deadline` with rounding, by the longer search of `stet prove --thorough`.
 
 ### Reading what `stet prove` prints here
 It proves hour_periods.stet, proved.stet and the demo as separate programs, and prints their caveats together. `stet prove proved.stet` shows just the proofs that are described above.
@@ -267,4 +268,4 @@ That `hours` and `carry_limit` aren't negative, where the compiler can't tell fr
 - The answers in named zones, such as America/New_York, and that the answers in made-up zones agree with a model that looks at the clock every half hour.
 - That the date arithmetic agrees with a model that counts one hour at a time, with its own month lengths and leap years.
 
-`stet test --scripts` runs all the tests.
+`stet test --scripts` runs all the tests but slow/callers_proof.sh, which takes minutes. That proves the last example in the other ways of asking, as an importer would, so run it after any change to the code or its claims.

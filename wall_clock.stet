@@ -183,7 +183,7 @@ pub fn wall_clock_deadline<E>(
   plain_sum = plain_sum_in(time_zone, began, hours)
 
   // Carrying counts dates, so it finds the same open day as it would in standard time.
-  (open_day, skipped) = first_open_day(plain_sum.date, carry_limit, is_closed)
+  (open_day, carried) = first_open_day(plain_sum.date, carry_limit, is_closed)
   prove plain_sum.date.day_number() == first_day
   prove were_closed(first_day, open_day.day_number() - 1)
   due = due_at(
@@ -193,13 +193,16 @@ pub fn wall_clock_deadline<E>(
   )
   changes = changes_between(time_zone, after: began, through: due.moment)
   if not round_up {
-    return WallClockDeadline { due, plain_sum, skipped, changes }
+    return WallClockDeadline { due, plain_sum, skipped: carried, changes }
   }
 
   // Rounding comes last, so that it can't get ahead of a failure that the call has without it.
-  (rounded, also_skipped) = rounded_on_clock(time_zone, due, skipped, carry_limit, is_closed)
+  spec already_skipped = carried
+  var skipped = carried
+  rounded = rounded_on_clock(time_zone, due, edit skipped, carry_limit, is_closed)
+  spec also_skipped = skipped[already_skipped.size..]
   prove every date: Date {
-    if plain_sum.date <= date < due.date { skipped.has(date) }
+    if plain_sum.date <= date < due.date { already_skipped.has(date) }
   }
 
   prove ask(due.date) never returned true
@@ -213,54 +216,57 @@ pub fn wall_clock_deadline<E>(
   WallClockDeadline {
     due: rounded,
     plain_sum,
-    skipped: skipped + also_skipped,
+    skipped,
     changes: changes_between(time_zone, after: began, through: rounded.moment),
   }
 }
 
-// Moves a deadline on to the first whole hour that the clock shows on an open day. Returns that,
-// and the days that it skipped on the way.
+// Moves a deadline on to the first whole hour that the clock shows on an open day. Adds the days
+// that it passes over to `skipped`.
+//
+// An importer's proofs read this code, with no invariants about their own lookup. They can follow
+// it because it adds to one list, and leaves straight after it has found the open day.
 fn rounded_on_clock<E>(
   time_zone: Zone,
   unrounded: ZonedTime,
-  already_skipped: [Date],
+  edit skipped: List<Date>,
   carry_limit: CarryLimit,
   is_closed: readonly fn(Date) -> Bool fails E,
-) -> (ZonedTime, List<Date>) fails NoDeadline | ClockProblem | E {
-  proved require is_true(time_zone, unrounded) and already_skipped.size <= carry_limit
-  proved require every skip in already_skipped { skip < unrounded.date }
+) -> ZonedTime fails NoDeadline | ClockProblem | E {
+  proved require is_true(time_zone, unrounded) and skipped.size <= carry_limit
+  proved require every skip in skipped { skip < unrounded.date }
+  spec already_skipped = old skipped
 
   claim if succeeds {
-    is_true(time_zone, result.0)
-      and is_whole_hour(result.0.clock)
-      and unrounded.moment <= result.0.moment
+    is_true(time_zone, result) and is_whole_hour(result.clock) and unrounded.moment <= result.moment
   }
 
-  claim if succeeds { may_pass_all(time_zone, unrounded.moment, result.0.moment) }
+  claim if succeeds { may_pass_all(time_zone, unrounded.moment, result.moment) }
 
   // It's the very first whole hour, unless that's on a closed day.
   claim if succeeds {
     any first: ZonedTime {
       first.date.day_number() == shown_day(time_zone, first.moment)
         and is_next_hour(time_zone, unrounded.moment, none, first.moment)
-        and (result.0 == first or already_skipped.has(first.date) or ask(first.date) returned true)
+        and (result == first or already_skipped.has(first.date) or ask(first.date) returned true)
     }
   }
 
   claim if succeeds {
-    (result.0.date == unrounded.date or ask(result.0.date) returned false)
-      and ask(result.0.date) never returned true
-      and not already_skipped.has(result.0.date)
+    (result.date == unrounded.date or ask(result.date) returned false)
+      and ask(result.date) never returned true
+      and not already_skipped.has(result.date)
   }
 
   claim if succeeds {
     every ask(asked) returned _ { asked != unrounded.date and not already_skipped.has(asked) }
   }
 
-  // The days that it skips are the later ones that the lookup said were closed, in order.
+  // The days that it adds are the later ones that the lookup said were closed, in order.
   claim if succeeds {
-    already_skipped.size + result.1.size <= carry_limit
-      and are_the_closed_days(unrounded.date.day_number() + 1, result.1)
+    already_skipped.size <= skipped.size <= carry_limit
+      and skipped == already_skipped + skipped[already_skipped.size..]
+      and are_the_closed_days(unrounded.date.day_number() + 1, skipped[already_skipped.size..])
   }
 
   claim before ask(asked) {
@@ -282,50 +288,43 @@ fn rounded_on_clock<E>(
     }
   }
 
-  var open_day = unrounded.date, skipped = List<Date>()
   var due = next_whole_hour(time_zone, unrounded)
 
   // The clock may have gone back over midnight.
   spec first = due
-  if due.date < open_day and (already_skipped.has(due.date) or ask(due.date, is_closed)) {
-    due = next_whole_hour(time_zone, due, not_before: open_day)
+  if due.date < unrounded.date {
+    if not skipped.has(due.date) and not ask(due.date, is_closed) { return due }
+    due = next_whole_hour(time_zone, due, not_before: unrounded.date)
   }
 
+  if due.date == unrounded.date { return due }
+
   // This repeats only if the clock shows no whole hour on the open day.
-  while due.date > open_day {
+  spec var added = List<Date>()
+  loop {
     invariant is_true(time_zone, due)
       and is_whole_hour(due.clock)
       and unrounded.moment <= due.moment
     invariant may_pass_all(time_zone, unrounded.moment, due.moment)
     invariant due == first or already_skipped.has(first.date) or ask(first.date) returned true
-    invariant unrounded.date <= open_day
-      and (open_day == unrounded.date or ask(open_day) returned false)
-    invariant if due.date < open_day {
-      ask(due.date) returned false
-        and ask(due.date) never returned true
-        and not already_skipped.has(due.date)
+    invariant unrounded.date < due.date
+    invariant ask never failed and every ask(asked) returned _ {
+      asked < due.date and asked != unrounded.date and not already_skipped.has(asked)
     }
 
-    invariant ask never failed and every ask(asked) returned answer {
-      if answer { asked < open_day } else { asked <= open_day }
-    }
+    invariant skipped == already_skipped + added and skipped.size <= carry_limit
+    invariant are_the_closed_days(unrounded.date.day_number() + 1, added)
+    decreases 3_000_000 - due.date.day_number()
 
-    invariant every ask(asked) returned _ {
-      asked != unrounded.date and not already_skipped.has(asked)
-    }
-
-    invariant already_skipped.size + skipped.size <= carry_limit
-      and are_the_closed_days(unrounded.date.day_number() + 1, skipped)
-    decreases 3_000_000 - open_day.day_number()
-
-    days_left = carry_limit - already_skipped.size - skipped.size
-    (date, also_skipped) = first_open_day(due.date, days_left, is_closed)
-    open_day = date
+    (open_day, also_skipped) = first_open_day(due.date, carry_limit - skipped.size, is_closed)
+    spec added = added + also_skipped
     skipped.append(also_skipped)
     due = next_whole_hour(time_zone, due, not_before: open_day)
+    if due.date == open_day { break }
   }
 
-  (due, skipped)
+  prove skipped[already_skipped.size..] == added
+  due
 }
 
 // Returns the first whole hour that the clock shows from `from` on, leaving out those on any date

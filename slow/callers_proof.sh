@@ -32,10 +32,12 @@ complain() {
   status=1
 }
 
-# Tries the function that's in asked.txt.
+# Tries the function that's in asked.txt, with any flags that its proofs need. Nothing is kept from
+# an earlier proof, since a new user wouldn't have that.
 try_proofs() {
   cp asked.txt notice.stet
-  stet prove notice.stet -v > report 2>&1 || true
+  rm -rf proofs
+  stet prove notice.stet --fresh -v "$@" > report 2>&1 || true
   grep -q '^notice.stet:5: proved' report && grep -q '^notice.stet:6: proved' report \
     && grep -q '^prove: .*passed' report || complain "Both rules should be proved:"
 
@@ -44,7 +46,7 @@ try_proofs() {
   grep -q '^notice.stet:5: this claim is false' report || complain "The first rule should be false:"
 }
 
-example | with_rounding                > asked.txt; try_proofs
+example | with_rounding                > asked.txt; try_proofs --thorough
 example | by_any_clock                 > asked.txt; try_proofs
 example | by_any_clock | with_rounding > asked.txt; try_proofs
 
