@@ -36,7 +36,7 @@ demo/main.stet also shows why each day was closed, handles a failure, and explai
 | `start` | A date and a clock time in the office's standard time. It may be on a closed day. Daylight saving isn't applied, so if your clocks change, use `wall_clock_deadline`. |
 | `hours` | Whole hours, 0 or more. Check a number from outside with `Hours.of(n)`, since passing a negative one panics. |
 | `carry_limit` | How many closed days the deadline may pass over, 0 or more. Saturday to Monday is 2. `CarryLimit.of(n)` checks one. |
-| `is_closed` | Says whether a date is closed. It may read your data and files, and call operations that only read. Outside a web page it can't change your calendar or send an HTTP request, even a GET, so fetch a remote calendar before the call. **In a web page it can do both,** unless you [ask from a live value](#in-a-web-page). It's asked once about each day, in order, from the day that the hours end until one is open or the limit is reached. |
+| `is_closed` | Says whether a date is closed. It may read your data, [read files in some ways](#a-calendar-in-a-file), and call operations that only read. Outside a web page it can't change your calendar or send an HTTP request, even a GET, so fetch a remote calendar before the call. **In a web page it can do both,** unless you [ask from a live value](#in-a-web-page). It's asked once about each day, in order, from the day that the hours end until one is open or the limit is reached. |
 | `round_up` | Whether to [round the deadline up](#rounding-up-to-the-whole-hour). It's off if you leave it out. |
 
 It returns a `Deadline`, which has `due`, the `plain_sum` of the start and the hours, and the `skipped` dates in order. `start.plus_hours(hours)` gives the plain sum alone.
@@ -50,6 +50,14 @@ It returns a `Deadline`, which has `due`, the `plain_sum` of the start and the h
 | Your lookup's own failure | The lookup fails, as it might for a year whose holidays it doesn't know. |
 
 If your lookup calls `deadline` itself, catch that call's `NoDeadline` inside the lookup, and fail with a type of your own. Otherwise it's passed on as it is, and looks like a refusal of the deadline that you asked for, though it's about other dates.
+
+### A calendar in a file
+| A lookup may read a file | By |
+|-|-|
+| Whole | `io.read_text(path)`, `io.read(path)` or `io.open(path).read_all()` |
+| Line by line | `io.open(path).each_line(line => …)` |
+
+It can't read through an `io.Reader`, which is what `io.reader(path)` and a file's `reader()` and `into_reader()` give. A Reader could be of standard input, which reading uses up, so the compiler refuses it with an error about `Stdin.open_file`. If you need one, read the calendar before the call.
 
 ## By the office's clock
 ```stet
@@ -262,6 +270,7 @@ That `hours` and `carry_limit` aren't negative, where the compiler can't tell fr
 
 ## What's only tested
 - Lookups that call `deadline`, and that a call ends when its lookup waits.
+- That a lookup can read a file in the ways listed above.
 - How times and failures are printed, that a `ZonedTime` compares by its moment, the demo, and the five examples on this page.
 - With rounding, that a call which fails without it fails in the same way, and that both ways agree in a zone whose clock never changes.
 - With rounding on the office's clock, that a call gets your whole limit, and that a lookup's failure arrives unchanged.

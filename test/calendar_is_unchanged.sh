@@ -96,6 +96,10 @@ expect_errors effect-not-allowed 'Clerk.have_closed(date)'
 expect_errors none               '_ = io.read("closed.txt")'
 expect_errors effect-not-allowed 'io.save("closed.txt", "{date}")'
 
+# A Reader may be of standard input, which reading uses up, so it's refused even for a file.
+expect_errors effect-not-allowed '_ = io.reader("closed.txt").read_all()'
+expect_errors effect-not-allowed 'io.open("closed.txt").into_reader().each_line(_ => {})'
+
 # The compiler can't tell that a request only reads, so it refuses even this one.
 expect_errors effect-not-allowed '_ = web.get_text("https://holidays.example/closed")'
 
