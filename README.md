@@ -45,7 +45,7 @@ It returns a `Deadline`, which has `due`, the `plain_sum` of the start and the h
 
 | It fails with | When |
 |-|-|
-| `NoDeadline.no_open_day(first, last)` | Every day is closed from `first`, when the hours end or where rounding lands, to `last`, at the limit. |
+| `NoDeadline.no_open_day(first, last)` | Every day is closed from `first`, when the hours end or where rounding lands, to `last`, at the limit. [With rounding](#rounding-up-to-the-whole-hour), earlier days may have used some of the limit. |
 | `NoDeadline.past_last_date` | The sum, the carry or the rounding runs past 9999-12-31, the last day that a `Date` can hold. |
 | Your lookup's own failure | The lookup fails, as it might for a year whose holidays it doesn't know. |
 
@@ -141,6 +141,16 @@ fn main() {
 The deadline is found as above, and then moves to the first moment at which the office's clock shows a whole hour, even if the clock changes in the meantime. One that's on the hour stays, and one that's a millisecond past goes to the next. `plain_sum` isn't rounded, and `changes` runs up to and including the rounded deadline. A call that fails without rounding fails in the same way with it.
 
 **A deadline after 23:00 rounds into the next day, and carries again if that's closed.** The lookup is asked about that day too. So with weekends closed, Thursday 23:30 becomes Friday 00:00, and Friday 23:30 becomes Monday 00:00, with Saturday and Sunday in `skipped`. If your office would read that as Friday 24:00, see the warning about 00:00 above. The limit counts all the days in `skipped`, and not the step over midnight. So a call that succeeds without rounding can fail with it, if no day is open within the limit, the lookup fails or the dates run out. NOTES.md has the rules for a clock that goes back over midnight or skips a date.
+
+**Days that were skipped before rounding use up the limit too, though a refusal doesn't name them.** To see them, ask again without rounding, and look at `skipped`. Say that weekends and Tuesday 2027-01-19 are closed, and you ask either call for 72 hours from Wednesday 2027-01-13 23:30.
+
+| Limit | Rounding | Answer | Skipped |
+|-|-|-|-|
+| 2 | No | Due Monday 2027-01-18 23:30 | January 16 and 17 |
+| 2 | Yes | Fails: "no day is open within the carry limit, from 2027-01-19 to 2027-01-19" | |
+| 3 | Yes | Due Wednesday 2027-01-20 00:00 | January 16, 17 and 19 |
+
+The refusal names only Tuesday, where rounding landed. The weekend had already used both days of the limit, so none was left to pass over Tuesday.
 
 ## In a web page
 **In a web page, keeping your calendar unchanged is up to you, unless you ask as this example does.** If you ask from a handler, an action or a task, the compiler accepts a lookup that edits a `var`, starts an action, changes the document or sends any request by `web.send`, even a DELETE. If that removes a closure, your next deadline can fall on the closed day. The package can't refuse those lookups without also refusing the ones that only read a `var` or send a GET.

@@ -648,6 +648,44 @@ test "on the office's clock, rounding into a closed day carries" with Closures =
   ) fails NoDeadline.no_open_day(first: day("2027-03-13"), last: day("2027-03-14"))
 }
 
+fn is_weekend_or_january_19(date: Date) -> Bool { is_weekend(date) or date == day("2027-01-19") }
+
+// Asks in standard time or in New York, and says what a clerk is told.
+fn told(is_by_clock: Bool, carry_limit: CarryLimit, round_up: Bool) -> Text {
+  start = at("2027-01-13", "23:30")
+  if is_by_clock {
+    found = wall_clock_deadline(
+      start,
+      72,
+      carry_limit,
+      new_york(),
+      is_weekend_or_january_19,
+      none,
+      round_up,
+    ) catch why {
+      return "{why}"
+    }
+
+    "{found.due.date} {found.due.clock} after {found.skipped}"
+  } else {
+    found = deadline(start, 72, carry_limit, is_weekend_or_january_19, round_up) catch why {
+      return "{why}"
+    }
+
+    "{found.due} after {found.skipped}"
+  }
+}
+
+test "days skipped before rounding use up the limit, and asking without it shows them" {
+  is_by_clock = each(false, true)
+  expect told(is_by_clock, 2, round_up: false)
+    == "2027-01-18 23:30:00 after [2027-01-16, 2027-01-17]"
+  expect told(is_by_clock, 2, round_up: true)
+    == "no day is open within the carry limit, from 2027-01-19 to 2027-01-19"
+  expect told(is_by_clock, 3, round_up: true)
+    == "2027-01-20 00:00:00 after [2027-01-16, 2027-01-17, 2027-01-19]"
+}
+
 test "a rounded deadline carries to the first whole hour of the open day" {
   // The clock jumps from the end of Thursday to Friday 01:00.
   cairo = named("Africa/Cairo")
