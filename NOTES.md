@@ -3,23 +3,19 @@
 ## Rules that must always hold
 They hold in standard time and on my office's clock. There, a day is a date on that clock, however long it is. Rules 1 and 2 give the deadline before any rounding.
 
-1. Every hour counts, nights and weekends too. If the period ends on an open day, my deadline is exactly the start plus the hours.
-2. If it ends on a closed day, my deadline is the same clock time on the first open day after that. If my clock shows that time twice, it's the first. If my clock skips it, it's the moment of the jump, or the last millisecond before a jump that lands on a later date. If my clock skips that whole date, the call fails.
-3. My deadline is never on a closed day, and never earlier than the plain sum.
+1. Every hour counts, nights and weekends too. The plain sum is exactly my hours after the start, and neither a clock change nor rounding alters it. If it's on an open day, it's my deadline.
+2. If the plain sum is on a closed day, my deadline is the same clock time on the first open day after that. If my clock shows that time twice, it's the first. If my clock skips it, it's the moment of the jump, or the last millisecond before a jump that lands on a later date. If my clock skips that whole date, the call fails.
+3. My deadline is never on a closed day, and never earlier than the plain sum. Rounding never makes it earlier.
 4. I'm shown every day that was skipped, and my calendar said that each of them was closed.
-5. A deadline is never carried further than my limit. If no open day comes within it, the call fails.
+5. A deadline never passes over more closed days than my limit. If no open day comes within it, the call fails. The carries before and after rounding share the limit, and rounding's step over midnight uses none of it. So with a limit of 0, Thursday 23:30 rounds to Friday 00:00 if both days are open.
 6. Computing a deadline never alters my calendar. In a web page, a lookup that would alter it is only sure to be refused if I ask from a `live` value, as README.md shows. If I ask in any other way there, it's up to me that my lookup only reads. In any program, it's also up to me that code outside Stet only reads if its operation says so. README.md has to tell me both plainly.
 7. 00:00 belongs to the day that it begins, whether the hours end there or rounding reaches it. It's never 24:00 of the day before.
 8. If my lookup fails, I get its failure unchanged.
-9. A clock change never adds time to my period or takes any away: the plain sum is exactly my hours after the start.
-10. My start is never guessed. If my clock skips it, or shows it twice and I haven't said which I mean, the call fails before my lookup is asked anything.
-11. I'm shown every change of my clock's offset after the start, up to and including the deadline's moment, in order.
-12. In a zone whose clock never changes, both ways of asking give the same dates, times and failures.
-13. When I ask for rounding, my deadline is on a whole hour of my office's clock. It's the first from the unrounded deadline on, unless that's on a closed day. Then it carries to the first whole hour of the next open day, so with weekends closed, Friday 23:30 becomes Monday 00:00. Both carries share my limit.
-14. Rounding never makes my deadline earlier, and never changes the plain sum.
-15. A call that fails without rounding fails in the same way with it.
-16. Nothing is rounded unless I ask.
-17. Rounding's step over midnight uses none of my limit. With a limit of 0, Thursday 23:30 rounds to Friday 00:00 if both days are open.
+9. My start is never guessed. If my clock skips it, or shows it twice and I haven't said which I mean, the call fails before my lookup is asked anything.
+10. I'm shown every change of my clock's offset after the start, up to and including the deadline's moment, in order.
+11. In a zone whose clock never changes, both ways of asking give the same dates, times and failures.
+12. Rounding is off unless I ask for it. With it, my deadline is the first whole hour of my office's clock from the unrounded deadline on, unless that's on a closed day. Then it carries to the first whole hour of the next open day, so with weekends closed, Friday 23:30 becomes Monday 00:00.
+13. A call that fails without rounding fails in the same way with it.
 
 ## Other rules
 These only arise when a deadline is rounded across a rare change of the clock.

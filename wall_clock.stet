@@ -615,7 +615,8 @@ spec fn shown_day(time_zone: Zone, moment: Moment) -> Int {
   shown(time_zone, moment).floor_div(day_ms * 1000)
 }
 
-// Rule 2: whether a deadline that carries to `at`, from a plain sum at `from`, is due at `due`.
+// Rule 2 in NOTES.md: whether a deadline that carries to `at`, from a plain sum at `from`, is due
+// at `due`.
 spec fn is_due(time_zone: Zone, at: OfficeTime, from: Moment, due: Moment) -> Bool {
   is_first_showing(time_zone, at, from, due)
     or (never_shows(time_zone, at, from) and any jump: Moment {
@@ -674,7 +675,7 @@ spec fn may_pass_all(time_zone: Zone, from: Moment, until: Moment) -> Bool {
   }
 }
 
-// Rule 13: whether a deadline at `from` rounds to `due`.
+// Rule 12 in NOTES.md: whether a deadline at `from` rounds to `due`.
 spec fn is_rounded(time_zone: Zone, from: Moment, due: Moment) -> Bool {
   from <= due and may_pass_all(time_zone, from, due) and any first: Moment {
     is_next_hour(time_zone, from, none, first)
