@@ -93,6 +93,13 @@ fn is_closed_in_2027(date: Date) -> Bool {
   is_weekend(date) or date == day("2027-12-31")
 }
 
+data UnknownDay { date: Date }
+
+fn fails_for_march_4(date: Date) -> Bool {
+  if date == day("2010-03-04") { fail UnknownDay { date } }
+  false
+}
+
 test "a lookup that can't answer fails the call with its own failure" {
   start = at("2027-12-29", "09:00")
   expect deadline(start, 24, 7, is_closed_in_2027).due == at("2027-12-30", "09:00")
@@ -110,6 +117,12 @@ type Weekends {}
 
 Weekends is Closures {
   fn is_closed(self, date: Date) -> Bool { is_weekend(date) }
+}
+
+type Sundays {}
+
+Sundays is Closures {
+  fn is_closed(self, date: Date) -> Bool { date.weekday() == 7 }
 }
 
 test "a lookup may consult a port, and is asked once about each day" with Closures = Weekends {} {
@@ -147,6 +160,14 @@ test "a carried deadline is rounded, and one that's refused is still refused" {
     first: day("2027-01-16"),
     last: day("2027-01-18"),
   )
+}
+
+test "a closed February 29 is carried over, with or without rounding" {
+  start = at("2028-02-27", "23:15")
+  leap_day = day("2028-02-29")
+  (round_up, due) = each((false, at("2028-03-01", "23:15")), (true, at("2028-03-02", "00:00")))
+  expect deadline(start, 48, 1, date => is_weekend(date) or date == leap_day, round_up)
+    == Deadline { due, plain_sum: at("2028-02-29", "23:15"), skipped: [leap_day] }
 }
 
 test "rounding into an open day uses none of the limit" {
@@ -369,6 +390,17 @@ test "the hours are elapsed time, though the clock goes back" {
   expect found.due.moment == utc("2027-11-08", "14:23")
   expect found.plain_sum == found.due and found.skipped.is_empty()
   expect listed(found) == [autumn_change]
+}
+
+test "when the clock jumps forward, it shows the deadline an hour later than standard time does" {
+  start = at("2027-03-12", "10:00")
+  monday = at("2027-03-15", "10:00")
+  expect deadline(start, 72, 7, is_weekend)
+    == Deadline { due: monday, plain_sum: monday, skipped: [] }
+
+  found = wall_clock_deadline(start, 72, 7, new_york(), is_weekend)
+  expect "{found.due}" == "2027-03-15 11:00:00 -04:00"
+  expect found.skipped.is_empty() and listed(found) == [spring_change]
 }
 
 test "a carry keeps the time on the clock, and its limit counts dates" {
@@ -620,6 +652,25 @@ test "a change that lands on a whole hour ends the rounding, and is listed" {
   expect autumn.skipped.is_empty() and listed(autumn) == [autumn_change]
 }
 
+test "a repeated start is rounded from the showing that's meant" {
+  repeated = at("2027-11-07", "01:30")
+  first = wall_clock_deadline(repeated, 0, 7, new_york(), _ => false, :first, round_up: true)
+  expect "{first.due}" == "2027-11-07 01:00:00 -05:00" and listed(first) == [autumn_change]
+
+  second = wall_clock_deadline(repeated, 0, 7, new_york(), _ => false, :second, round_up: true)
+  expect "{second.due}" == "2027-11-07 02:00:00 -05:00" and second.changes.is_empty()
+}
+
+test "a deadline that's carried to a jump of half an hour is rounded from there" {
+  start = at("2027-09-30", "02:15")
+  lord_howe = named("Australia/Lord_Howe")
+  (round_up, clock) = each((false, "02:30:00"), (true, "03:00:00"))
+  found = wall_clock_deadline(start, 24, 7, lord_howe, is_friday_or_saturday, round_up: round_up)
+  expect "{found.due}" == "2027-10-03 {clock} +11:00"
+  expect found.skipped == [day("2027-10-01"), day("2027-10-02")]
+  expect listed(found) == ["2027-10-03 02:00:00 +10:30 to 2027-10-03 02:30:00 +11:00"]
+}
+
 test "rounding goes on past a change that lands on a half hour" {
   lord_howe = named("Australia/Lord_Howe")
   found = rounded_in(lord_howe, at("2027-10-02", "01:45"), 24, is_friday_or_saturday)
@@ -712,6 +763,34 @@ test "rounding passes over a date that the clock skips" {
   expect carried.due == found.due and carried.skipped == [day("2011-12-29")]
 }
 
+test "the carries on each side of a date that the clock skips share the limit" {
+  apia = named("Pacific/Apia")
+  start = at("2011-12-28", "23:30")
+  closed = [day("2011-12-29"), day("2011-12-31")]
+  found = wall_clock_deadline(start, 0, 2, apia, date => closed.has(date), round_up: true)
+  expect "{found.due}" == "2012-01-01 00:00:00 +14:00" and found.skipped == closed
+  expect wall_clock_deadline(
+    start,
+    0,
+    1,
+    apia,
+    date => closed.has(date),
+    round_up: true,
+  ) fails NoDeadline.no_open_day(first: day("2011-12-31"), last: day("2011-12-31"))
+}
+
+test "rounding stays on its day if the clock goes back at midnight" with Closures = Sundays {} {
+  start = at("2027-04-02", "23:30")
+  santiago = named("America/Santiago")
+  found =
+    wall_clock_deadline(start, 24, 0, santiago, date => Closures.is_closed(date), round_up: true)
+  expect "{found.plain_sum}" == "2027-04-03 23:30:00 -03:00"
+  expect "{found.due}" == "2027-04-03 23:00:00 -04:00"
+  expect found.due.moment - found.plain_sum.moment == 30m and found.skipped.is_empty()
+  expect listed(found) == ["2027-04-04 00:00:00 -03:00 to 2027-04-03 23:00:00 -04:00"]
+  expect Closures.is_closed.calls.map(call => call.args.date) == [day("2027-04-03")]
+}
+
 test "rounding follows the clock back to an earlier date, unless that's closed" {
   // The clock goes back from March 5 02:00 to March 4 23:00.
   casey = named("Antarctica/Casey")
@@ -720,6 +799,22 @@ test "rounding follows the clock back to an earlier date, unless that's closed" 
 
   found = rounded_in(casey, start, 0, date => date.day == 4)
   expect "{found.due}" == "2010-03-05 00:00:00 +08:00" and found.skipped.is_empty()
+}
+
+test "a lookup's failure about the date that rounding goes back to is passed on unchanged" {
+  casey = named("Antarctica/Casey")
+  start = at("2010-03-05", "01:30")
+  found = wall_clock_deadline(start, 0, 7, casey, fails_for_march_4, :first)
+  expect "{found.due}" == "2010-03-05 01:30:00 +11:00"
+  expect wall_clock_deadline(
+    start,
+    0,
+    7,
+    casey,
+    fails_for_march_4,
+    :first,
+    round_up: true,
+  ) fails UnknownDay { date: day("2010-03-04") }
 }
 
 test "a day that's already skipped isn't asked about or listed again" with Closures = Weekends {} {
