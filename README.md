@@ -6,7 +6,7 @@ Add it to a project, under a scope of your choice:
 
     stet add path/to/hour_periods court/hour_periods
 
-```stet
+```stet file=standard_time.stet
 import court/hour_periods { OfficeTime, deadline }
 import time { Date, TimeOfDay }
 
@@ -60,7 +60,7 @@ If your lookup calls `deadline` itself, catch that call's `NoDeadline` inside th
 It can't read through an `io.Reader`, which is what `io.reader(path)` and a file's `reader()` and `into_reader()` give. A Reader could be of standard input, which reading uses up, so the compiler refuses it with an error about `Stdin.open_file`. If you need one, read the calendar before the call.
 
 ## By the office's clock
-```stet
+```stet file=office_clock.stet
 import court/hour_periods { OfficeTime, wall_clock_deadline }
 import time { Date, TimeOfDay }
 import tzdata
@@ -115,7 +115,7 @@ A start is refused before the lookup is asked anything. NOTES.md has the rules f
 ## Rounding up to the whole hour
 If your office counts a part of an hour as a whole one, pass `round_up: true` to either call.
 
-```stet
+```stet file=rounding.stet
 import court/hour_periods { OfficeTime, deadline, wall_clock_deadline }
 import time { Date, TimeOfDay }
 import tzdata
@@ -157,7 +157,7 @@ The refusal names only Tuesday, where rounding landed. The weekend had already u
 
 So make the call from a `live` value. The compiler then refuses a lookup that changes anything, itself or through other Stet code. If it does, mend the lookup, and don't follow the error's advice to use a `var` or a handler, which would drop the check.
 
-```stet
+```stet file=app.stet
 import court/hour_periods { Hours, OfficeTime, deadline }
 import time { Date, TimeOfDay }
 
@@ -242,7 +242,7 @@ These are proved in standard time and on the office's clock, for any zone, start
 ### Proving it for your lookup
 Put claims on your own function that calls `deadline`. Your `stet prove` then proves them for that lookup, or refuses them, as it would here if the lookup left out the holidays.
 
-```stet
+```stet file=notice.stet
 import court/hour_periods { Deadline, OfficeTime, deadline }
 import time { Date }
 

@@ -3,12 +3,8 @@
 # and leave the file as it was.
 set -eu
 
-package=$PWD
-project=$(mktemp -d)
-trap 'rm -rf "$project"' EXIT
-cd "$project"
-head -n 1 "$package/package.stet" > package.stet
-stet add "$package" court/hour_periods > /dev/null
+. test/support/importer.sh
+enter_importer
 
 cat > main.stet <<'END'
 import io

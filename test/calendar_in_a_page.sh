@@ -4,12 +4,8 @@
 # anything has to be refused in README.md's page.
 set -eu
 
-package=$PWD
-project=$(mktemp -d)
-trap 'rm -rf "$project"' EXIT
-cd "$project"
-stet new . web > /dev/null
-stet add "$package" court/hour_periods > /dev/null
+. test/support/importer.sh
+enter_importer web
 
 # Saves the page that it's given, with what the lookups below need to reach a calendar.
 save_page() {
@@ -40,7 +36,7 @@ await_for() { case $1 in *await*) echo await ;; esac; }
 
 # Writes README.md's page, with its call changed to $call, and its lookup to the given body.
 ask_as_readme_shows() {
-  awk -v wanted=4 -f "$package/test/readme_example.awk" "$package/README.md" | sed "
+  readme_example app.stet | sed "
     s|= deadline(served, @hours, 7|= $(await_for "$1") hour_periods.$call|
     s|= explain()|= $(await_for "$1") explain()|
     /^fn is_closed/s|@closed.has(date)|$1|
@@ -123,16 +119,10 @@ test "asking twice gives one answer, and keeps the closure" with test_tabs, Serv
 END
 }
 
-status=0
-complain() {
-  echo "In \`$call, …)\`, $1"
-  cat report
-  status=1
-}
-
 expect_working() {
   "$1" "$2"
-  stet test > report 2>&1 || complain "a lookup that runs \`$2\` should work with $1"
+  stet test > report 2>&1 \
+    || complain "In \`$call, …)\`, a lookup that runs \`$2\` should work with $1"
 }
 
 # The lookup has to be refused for what it does, and not for a slip in this script.
@@ -141,7 +131,7 @@ expect_refused() {
   stet check > report 2>&1 || true
   codes=$(sed -n 's/^site[^ ]* error: \([a-z-]*\):.*/\1/p' report)
   if [ -z "$codes" ] || echo "$codes" | grep -Evqx 'changes-state|effect-not-allowed|waits-here'; then
-    complain "a lookup that runs \`$1\` should be refused"
+    complain "In \`$call, …)\`, a lookup that runs \`$1\` should be refused"
   fi
 }
 

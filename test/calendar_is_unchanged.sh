@@ -5,12 +5,8 @@
 # calendar_in_a_page.sh does the same for a web page.
 set -eu
 
-package=$PWD
-project=$(mktemp -d)
-trap 'rm -rf "$project"' EXIT
-cd "$project"
-head -n 1 "$package/package.stet" > package.stet
-stet add "$package" court/hour_periods > /dev/null
+. test/support/importer.sh
+enter_importer
 
 # Checks a program that makes $call with a lookup that begins with the given statement, and prints
 # its errors' codes.
@@ -73,13 +69,10 @@ END
   fi
 }
 
-status=0
 expect_errors() {
   for call in 'deadline(served, 72, 7' 'wall_clock_deadline(served, 72, 7, zone.Zone.new_utc()'; do
     if [ "$(errors_for "$2")" != "$1" ]; then
-      echo "In \`$call, …)\`, a lookup that runs \`$2\` should have these errors: $1"
-      cat report
-      status=1
+      complain "In \`$call, …)\`, a lookup that runs \`$2\` should have these errors: $1"
     fi
   done
 }
