@@ -3,6 +3,7 @@
 
 import hour_periods { Deadline, NoDeadline, OfficeTime, deadline }
 import time { Date, TimeOfDay }
+import ./outcomes { ShortLimit, outcome }
 
 fn next_day(date: Date) -> Date {
   is_leap_year = date.year % 4 == 0 and (date.year % 100 != 0 or date.year % 400 == 0)
@@ -71,32 +72,16 @@ fn round_by_hand(found: Deadline, carry_limit: Int, is_closed: fn(Date) -> Bool)
   }
 }
 
-type Outcome = found(Deadline) | refused(NoDeadline)
-
 fn compare(start: OfficeTime, hours: Int, carry_limit: Int, is_closed: readonly fn(Date) -> Bool) {
-  actual = Outcome.found(deadline(start, hours, carry_limit, is_closed)) catch why { :refused(why) }
-  expected = Outcome.found(count_by_hand(start, hours, carry_limit, is_closed)) catch why {
-    :refused(why)
-  }
+  for round_up in [false, true] {
+    by_hand = outcome(() => {
+      found = count_by_hand(start, hours, carry_limit, is_closed)
+      if round_up { round_by_hand(found, carry_limit, is_closed) } else { found }
+    })
 
-  expect actual == expected
-
-  rounded = Outcome.found(
-    deadline(start, hours, carry_limit, is_closed, round_up: true)
-  ) catch why {
-    :refused(why)
-  }
-
-  expect rounded == match expected {
-    :found(found) => Outcome.found(round_by_hand(found, carry_limit, is_closed)) catch why {
-      :refused(why)
-    }
-    :refused(why) => :refused(why)
+    expect outcome(() => deadline(start, hours, carry_limit, is_closed, round_up)) == by_hand
   }
 }
-
-// A limit that's about as long as a run of closed days, so that both outcomes are common.
-type ShortLimit = Int where 0 <= it <= 10
 
 test "it agrees with the clerk on any calendar" (
   start: OfficeTime,

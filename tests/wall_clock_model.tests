@@ -8,6 +8,7 @@ import hour_periods {
 import random
 import time { Date, TimeOfDay }
 import zone { Offset, OffsetSeconds, Zone }
+import ./outcomes { ShortLimit, outcome }
 
 const ticks_a_day = 48
 const max_offset = 60
@@ -155,17 +156,6 @@ fn count_by_hand(clock: Clockwork, asked: Question) -> WallClockDeadline {
   WallClockDeadline { due, plain_sum, skipped, changes }
 }
 
-type Outcome<T> = found(T) | refused(NoDeadline) | clock_problem(ClockProblem)
-
-fn outcome<T>(work: fn() -> T fails NoDeadline | ClockProblem) -> Outcome<T> {
-  Outcome<T>.found(work()) catch why {
-    match why {
-      NoDeadline(refusal) => :refused(refusal)
-      ClockProblem(problem) => :clock_problem(problem)
-    }
-  }
-}
-
 test "it agrees with the clerk, however the clock changes" (seed: u64) {
   // Changes come close together, and some are of more than two days.
   var rng = random.new(seed), clock = Clockwork { changes: [] }, tick = 0
@@ -232,8 +222,6 @@ fn compare_both_ways(
     expect by_wall_clock == outcome(() => deadline(start, hours, carry_limit, is_closed, round_up))
   }
 }
-
-type ShortLimit = Int where 0 <= it <= 10
 
 test "both ways agree in a zone whose clock never changes" (
   start: OfficeTime,
