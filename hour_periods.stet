@@ -8,7 +8,7 @@ must not panic
 import time { Date, TimeOfDay }
 import zone { OffsetSeconds, Zone }
 
-part wall_clock
+part wall_clock, wall_clock/types, wall_clock/rounding, wall_clock/arithmetic, wall_clock/specs
 
 // The length of a period. Use `Hours.of(n)` to check a number that someone typed.
 pub type Hours = Int where it >= 0
