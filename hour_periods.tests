@@ -171,36 +171,6 @@ test "a closed February 29 is carried over, with or without rounding" {
 }
 
 test "rounding into an open day uses none of the limit" {
-  expect deadline(at("2027-01-13", "23:30"), 24, 0, is_weekend, round_up: true) == Deadline {
-    due: at("2027-01-15", "00:00"),
-    plain_sum: at("2027-01-14", "23:30"),
-    skipped: [],
-  }
-}
-
-test "rounding into a closed day carries to the next open one" with Closures = Weekends {} {
-  friday = at("2027-01-08", "23:30")
-  saturday = day("2027-01-09")
-  sunday = day("2027-01-10")
-  expect deadline(friday, 0, 2, date => Closures.is_closed(date), round_up: true)
-    == Deadline { due: at("2027-01-11", "00:00"), plain_sum: friday, skipped: [saturday, sunday] }
-
-  expect Closures.is_closed.calls.map(call => call.args.date)
-    == [friday.date, saturday, sunday, day("2027-01-11")]
-
-  expect deadline(friday, 0, 1, is_weekend, round_up: true) fails :no_open_day(
-    first: saturday,
-    last: sunday,
-  )
-}
-
-test "Friday 23:30 rounds to Monday 00:00, and Thursday 23:30 to Friday with a limit of 0" {
-  expect deadline(at("2027-01-12", "23:30"), 72, 7, is_weekend, round_up: true) == Deadline {
-    due: at("2027-01-18", "00:00"),
-    plain_sum: at("2027-01-15", "23:30"),
-    skipped: [day("2027-01-16"), day("2027-01-17")],
-  }
-
   expect deadline(at("2027-01-11", "23:30"), 72, 0, is_weekend, round_up: true) == Deadline {
     due: at("2027-01-15", "00:00"),
     plain_sum: at("2027-01-14", "23:30"),
@@ -208,21 +178,40 @@ test "Friday 23:30 rounds to Monday 00:00, and Thursday 23:30 to Friday with a l
   }
 }
 
-fn is_weekend_or_tuesday(date: Date) -> Bool { is_weekend(date) or date.weekday() == 2 }
+test "rounding into a closed day carries to the next open one" with Closures = Weekends {} {
+  start = at("2027-01-12", "23:30")
+  friday = at("2027-01-15", "23:30")
+  saturday = day("2027-01-16")
+  sunday = day("2027-01-17")
+  monday = at("2027-01-18", "00:00")
+  expect deadline(start, 72, each(2, 7), date => Closures.is_closed(date), round_up: true)
+    == Deadline { due: monday, plain_sum: friday, skipped: [saturday, sunday] }
 
-test "the carries before and after rounding share the limit" {
-  saturday = at("2027-01-09", "23:30")
-  tuesday = day("2027-01-12")
-  expect deadline(saturday, 0, 3, is_weekend_or_tuesday, round_up: true) == Deadline {
-    due: at("2027-01-13", "00:00"),
-    plain_sum: saturday,
-    skipped: [saturday.date, day("2027-01-10"), tuesday],
-  }
+  expect Closures.is_closed.calls.map(call => call.args.date)
+    == [friday.date, saturday, sunday, monday.date]
 
-  expect deadline(saturday, 0, 2, is_weekend_or_tuesday, round_up: true) fails :no_open_day(
+  expect deadline(start, 72, 1, is_weekend, round_up: true) fails :no_open_day(
+    first: saturday,
+    last: sunday,
+  )
+}
+
+test "days skipped before rounding use up the limit, and asking without it shows them" {
+  start = at("2027-01-13", "23:30")
+  plain_sum = at("2027-01-16", "23:30")
+  saturday = plain_sum.date
+  sunday = day("2027-01-17")
+  tuesday = day("2027-01-19")
+  expect deadline(start, 72, 2, is_weekend_or_january_19)
+    == Deadline { due: at("2027-01-18", "23:30"), plain_sum, skipped: [saturday, sunday] }
+
+  expect deadline(start, 72, 2, is_weekend_or_january_19, round_up: true) fails :no_open_day(
     first: tuesday,
     last: tuesday,
   )
+
+  expect deadline(start, 72, 3, is_weekend_or_january_19, round_up: true)
+    == Deadline { due: at("2027-01-20", "00:00"), plain_sum, skipped: [saturday, sunday, tuesday] }
 }
 
 test "rounding fails if it passes the last date, or the last that the lookup knows" {
@@ -701,40 +690,26 @@ test "on the office's clock, rounding into a closed day carries" with Closures =
 
 fn is_weekend_or_january_19(date: Date) -> Bool { is_weekend(date) or date == day("2027-01-19") }
 
-// Asks in standard time or in New York, and says what a clerk is told.
-fn told(is_by_clock: Bool, carry_limit: CarryLimit, round_up: Bool) -> Text {
+test "on the office's clock, days skipped before rounding use up the limit" {
   start = at("2027-01-13", "23:30")
-  if is_by_clock {
-    found = wall_clock_deadline(
-      start,
-      72,
-      carry_limit,
-      new_york(),
-      is_weekend_or_january_19,
-      none,
-      round_up,
-    ) catch why {
-      return "{why}"
-    }
+  saturday = day("2027-01-16")
+  sunday = day("2027-01-17")
+  tuesday = day("2027-01-19")
+  unrounded = wall_clock_deadline(start, 72, 2, new_york(), is_weekend_or_january_19)
+  expect "{unrounded.due}" == "2027-01-18 23:30:00 -05:00"
+    and unrounded.skipped == [saturday, sunday]
+  expect wall_clock_deadline(
+    start,
+    72,
+    2,
+    new_york(),
+    is_weekend_or_january_19,
+    round_up: true,
+  ) fails NoDeadline.no_open_day(first: tuesday, last: tuesday)
 
-    "{found.due.date} {found.due.clock} after {found.skipped}"
-  } else {
-    found = deadline(start, 72, carry_limit, is_weekend_or_january_19, round_up) catch why {
-      return "{why}"
-    }
-
-    "{found.due} after {found.skipped}"
-  }
-}
-
-test "days skipped before rounding use up the limit, and asking without it shows them" {
-  is_by_clock = each(false, true)
-  expect told(is_by_clock, 2, round_up: false)
-    == "2027-01-18 23:30:00 after [2027-01-16, 2027-01-17]"
-  expect told(is_by_clock, 2, round_up: true)
-    == "no day is open within the carry limit, from 2027-01-19 to 2027-01-19"
-  expect told(is_by_clock, 3, round_up: true)
-    == "2027-01-20 00:00:00 after [2027-01-16, 2027-01-17, 2027-01-19]"
+  found = wall_clock_deadline(start, 72, 3, new_york(), is_weekend_or_january_19, round_up: true)
+  expect "{found.due}" == "2027-01-20 00:00:00 -05:00"
+  expect found.skipped == [saturday, sunday, tuesday]
 }
 
 test "a rounded deadline carries to the first whole hour of the open day" {
