@@ -355,15 +355,6 @@ expect "{ClockProblem.shown_twice(at("2027-11-07", "01:30"))}"
 
 expect "{ClockProblem.before_first_date}" == "the office's clock goes back to before 0000-01-01"
 
-fn in_new_york(
-  start: OfficeTime,
-  hours: Hours,
-  is_closed: readonly fn(Date) -> Bool,
-  showing: Showing? = none,
-) -> WallClockDeadline {
-  wall_clock_deadline(start, hours, 7, new_york(), is_closed, showing)
-}
-
 fn is_friday_or_saturday(date: Date) -> Bool { date.weekday() is 5 | 6 }
 
 fn listed(found: WallClockDeadline) -> List<Text> {
@@ -374,7 +365,7 @@ const spring_change = "2027-03-14 02:00:00 -05:00 to 2027-03-14 03:00:00 -04:00"
 const autumn_change = "2027-11-07 02:00:00 -04:00 to 2027-11-07 01:00:00 -05:00"
 
 test "the hours are elapsed time, though the clock goes back" {
-  found = in_new_york(at("2027-11-05", "10:23"), 72, is_weekend)
+  found = wall_clock_deadline(at("2027-11-05", "10:23"), 72, 7, new_york(), is_weekend)
   expect "{found.due}" == "2027-11-08 09:23:00 -05:00"
   expect found.due.moment == utc("2027-11-08", "14:23")
   expect found.plain_sum == found.due and found.skipped.is_empty()
@@ -412,7 +403,7 @@ test "a carry keeps the time on the clock, and its limit counts dates" {
 
 test "a summer deadline's day is the date on the office's clock, from 00:00 on" {
   clock = each("00:30:00", "00:00:00")
-  found = in_new_york(at("2027-07-07", clock), 72, is_weekend)
+  found = wall_clock_deadline(at("2027-07-07", clock), 72, 7, new_york(), is_weekend)
   expect "{found.plain_sum}" == "2027-07-10 {clock} -04:00"
   expect "{found.due}" == "2027-07-12 {clock} -04:00"
   expect found.skipped == [day("2027-07-10"), day("2027-07-11")]
@@ -421,24 +412,28 @@ test "a summer deadline's day is the date on the office's clock, from 00:00 on" 
 
 test "a skipped or unclear start fails before the lookup is asked" with Closures = Weekends {} {
   hours = each(24, Int.max_value())
-  skipped = at("2027-03-14", "02:30")
+  never_shown = at("2027-03-14", "02:30")
   repeated = at("2027-11-07", "01:30")
-  expect in_new_york(
-    skipped,
+  expect wall_clock_deadline(
+    never_shown,
     hours,
+    7,
+    new_york(),
     date => Closures.is_closed(date),
-  ) fails ClockProblem.no_such_time(skipped)
+  ) fails ClockProblem.no_such_time(never_shown)
 
-  expect in_new_york(
+  expect wall_clock_deadline(
     repeated,
     hours,
+    7,
+    new_york(),
     date => Closures.is_closed(date),
   ) fails ClockProblem.shown_twice(repeated)
 
   expect Closures.is_closed never called
 }
 
-// This can't go through a helper, since one that passed `showing` on would hide its default.
+// This has to leave `showing` out of the real call, since passing `none` would hide its default.
 test "a repeated start fails if the caller leaves out which is meant" with Closures = Weekends {} {
   repeated = at("2027-11-07", "01:30")
   expect wall_clock_deadline(
@@ -454,29 +449,29 @@ test "a repeated start fails if the caller leaves out which is meant" with Closu
 }
 
 test "the caller says which showing of a repeated start is meant" {
-  first = in_new_york(at("2027-11-07", "01:30"), 24, is_weekend, :first)
-  second = in_new_york(at("2027-11-07", "01:30"), 24, is_weekend, :second)
+  first = wall_clock_deadline(at("2027-11-07", "01:30"), 24, 7, new_york(), is_weekend, :first)
+  second = wall_clock_deadline(at("2027-11-07", "01:30"), 24, 7, new_york(), is_weekend, :second)
   expect "{first.due}" == "2027-11-08 00:30:00 -05:00"
   expect "{second.due}" == "2027-11-08 01:30:00 -05:00"
   expect listed(first) == [autumn_change] and second.changes.is_empty()
 }
 
 test "a carried time that the clock skips is due at the jump" {
-  found = in_new_york(at("2027-03-11", "02:30"), 24, is_friday_or_saturday)
+  found = wall_clock_deadline(at("2027-03-11", "02:30"), 24, 7, new_york(), is_friday_or_saturday)
   expect "{found.due}" == "2027-03-14 03:00:00 -04:00"
   expect found.skipped == [day("2027-03-12"), day("2027-03-13")]
   expect listed(found) == [spring_change]
 }
 
 test "a carried time that the clock shows twice is due at the first" {
-  found = in_new_york(at("2027-11-04", "01:30"), 24, is_friday_or_saturday)
+  found = wall_clock_deadline(at("2027-11-04", "01:30"), 24, 7, new_york(), is_friday_or_saturday)
   expect "{found.due}" == "2027-11-07 01:30:00 -04:00"
   expect found.skipped == [day("2027-11-05"), day("2027-11-06")]
   expect found.changes.is_empty()
 }
 
 test "a plain sum on an open day is the deadline, even at a second showing" {
-  found = in_new_york(at("2027-11-06", "02:30"), 24, is_friday_or_saturday)
+  found = wall_clock_deadline(at("2027-11-06", "02:30"), 24, 7, new_york(), is_friday_or_saturday)
   expect "{found.due}" == "2027-11-07 01:30:00 -05:00"
   expect found.skipped.is_empty()
   expect listed(found) == [autumn_change]
@@ -525,9 +520,16 @@ test "a carry never goes to a showing that's before the plain sum" {
 test "the first and last dates are those on the office's clock" {
   // In UTC, this is in the year 10000.
   late = at("9999-12-31", "22:30")
-  expect "{in_new_york(late, 1, _ => false).due}" == "9999-12-31 23:30:00 -05:00"
-  expect in_new_york(late, each(2, Int.max_value()), _ => false) fails NoDeadline.past_last_date
-  expect in_new_york(late, 1, _ => true) fails NoDeadline.past_last_date
+  expect "{wall_clock_deadline(late, 1, 7, new_york(), _ => false).due}"
+    == "9999-12-31 23:30:00 -05:00"
+  expect wall_clock_deadline(
+    late,
+    each(2, Int.max_value()),
+    7,
+    new_york(),
+    _ => false,
+  ) fails NoDeadline.past_last_date
+  expect wall_clock_deadline(late, 1, 7, new_york(), _ => true) fails NoDeadline.past_last_date
 
   early = at("0000-01-01", "00:00")
   expect "{wall_clock_deadline(early, 0, 0, named("Asia/Tokyo"), _ => false).due}"
@@ -550,7 +552,8 @@ test "the first and last dates are those on the office's clock" {
 }
 
 test "on the office's clock, the lookup is asked once about each day" with Closures = Weekends {} {
-  _ = in_new_york(at("2027-03-10", "23:30"), 72, date => Closures.is_closed(date))
+  start = at("2027-03-10", "23:30")
+  _ = wall_clock_deadline(start, 72, 7, new_york(), date => Closures.is_closed(date))
   expect Closures.is_closed.calls.map(call => call.args.date)
     == [day("2027-03-13"), day("2027-03-14"), day("2027-03-15")]
 }
@@ -566,20 +569,21 @@ test "on the office's clock, a lookup's failure is passed on unchanged" {
 }
 
 test "a change at the start isn't listed, and one at the deadline is" {
-  found = in_new_york(at("2027-03-14", "03:00"), 5711, _ => false)
+  found = wall_clock_deadline(at("2027-03-14", "03:00"), 5711, 7, new_york(), _ => false)
   expect "{found.due}" == "2027-11-07 01:00:00 -05:00"
   expect listed(found) == [autumn_change]
 }
 
 test "changes that cancel out are both listed, in order" {
-  found = in_new_york(at("2027-01-07", "09:00"), 365 * 24, is_weekend)
+  found = wall_clock_deadline(at("2027-01-07", "09:00"), 365 * 24, 7, new_york(), is_weekend)
   expect listed(found) == [spring_change, autumn_change]
 }
 
 test "a change of the zone's name alone isn't listed" {
   // Eastern War Time became Eastern Peace Time.
   expect new_york().next_change(utc("1945-08-13", "00:00")) == utc("1945-08-14", "23:00")
-  expect in_new_york(at("1945-08-13", "09:00"), 72, is_weekend).changes.is_empty()
+  start = at("1945-08-13", "09:00")
+  expect wall_clock_deadline(start, 72, 7, new_york(), is_weekend).changes.is_empty()
 }
 
 test "a change that can't be written with dates fails the call" {
@@ -605,36 +609,31 @@ test "on the office's clock, a deadline can carry from the first date to the las
 
 // The rest round up by the office's clock.
 
-fn rounded_in(
-  time_zone: Zone,
-  start: OfficeTime,
-  hours: Hours,
-  is_closed: readonly fn(Date) -> Bool,
-) -> WallClockDeadline {
-  wall_clock_deadline(start, hours, 7, time_zone, is_closed, :first, round_up: true)
-}
-
 test "the hour is the office's, though its clock is half an hour off from UTC" {
-  found = rounded_in(named("Asia/Kolkata"), at("2027-01-11", "10:23"), 48, is_weekend)
+  start = at("2027-01-11", "10:23")
+  found = wall_clock_deadline(start, 48, 7, named("Asia/Kolkata"), is_weekend, round_up: true)
   expect "{found.due}" == "2027-01-13 11:00:00 +05:30"
   expect found.skipped.is_empty() and found.changes.is_empty()
 }
 
 test "the deadline is rounded after a clock change, and the plain sum isn't" {
-  found = rounded_in(new_york(), at("2027-11-05", "10:23"), 72, is_weekend)
+  start = at("2027-11-05", "10:23")
+  found = wall_clock_deadline(start, 72, 7, new_york(), is_weekend, round_up: true)
   expect "{found.plain_sum}" == "2027-11-08 09:23:00 -05:00"
   expect "{found.due}" == "2027-11-08 10:00:00 -05:00"
   expect found.skipped.is_empty() and listed(found) == [autumn_change]
 }
 
 test "a change that lands on a whole hour ends the rounding, and is listed" {
-  spring = rounded_in(new_york(), at("2027-03-13", "01:20"), 24, is_friday_or_saturday)
+  march = at("2027-03-13", "01:20")
+  spring = wall_clock_deadline(march, 24, 7, new_york(), is_friday_or_saturday, round_up: true)
   expect "{spring.plain_sum}" == "2027-03-14 01:20:00 -05:00"
   expect "{spring.due}" == "2027-03-14 03:00:00 -04:00"
   expect spring.due.moment - spring.plain_sum.moment == 40m
   expect spring.skipped.is_empty() and listed(spring) == [spring_change]
 
-  autumn = rounded_in(new_york(), at("2027-11-06", "01:20"), 24, is_friday_or_saturday)
+  november = at("2027-11-06", "01:20")
+  autumn = wall_clock_deadline(november, 24, 7, new_york(), is_friday_or_saturday, round_up: true)
   expect "{autumn.plain_sum}" == "2027-11-07 01:20:00 -04:00"
   expect "{autumn.due}" == "2027-11-07 01:00:00 -05:00"
   expect autumn.due.moment - autumn.plain_sum.moment == 40m
@@ -662,7 +661,8 @@ test "a deadline that's carried to a jump of half an hour is rounded from there"
 
 test "rounding goes on past a change that lands on a half hour" {
   lord_howe = named("Australia/Lord_Howe")
-  found = rounded_in(lord_howe, at("2027-10-02", "01:45"), 24, is_friday_or_saturday)
+  start = at("2027-10-02", "01:45")
+  found = wall_clock_deadline(start, 24, 7, lord_howe, is_friday_or_saturday, round_up: true)
   expect "{found.plain_sum}" == "2027-10-03 01:45:00 +10:30"
   expect "{found.due}" == "2027-10-03 03:00:00 +11:00"
   expect found.skipped.is_empty()
@@ -671,7 +671,8 @@ test "rounding goes on past a change that lands on a half hour" {
 
 test "on the office's clock, rounding into a closed day carries" with Closures = Weekends {} {
   start = at("2027-03-12", "23:30")
-  found = rounded_in(new_york(), start, 0, date => Closures.is_closed(date))
+  found =
+    wall_clock_deadline(start, 0, 7, new_york(), date => Closures.is_closed(date), round_up: true)
   expect "{found.due}" == "2027-03-15 00:00:00 -04:00"
   expect found.skipped == [day("2027-03-13"), day("2027-03-14")]
   expect listed(found) == [spring_change]
@@ -715,27 +716,33 @@ test "on the office's clock, days skipped before rounding use up the limit" {
 test "a rounded deadline carries to the first whole hour of the open day" {
   // The clock jumps from the end of Thursday to Friday 01:00.
   cairo = named("Africa/Cairo")
-  found = rounded_in(cairo, at("2027-04-29", "23:30"), 0, is_friday_or_saturday)
+  thursday = at("2027-04-29", "23:30")
+  found = wall_clock_deadline(thursday, 0, 7, cairo, is_friday_or_saturday, round_up: true)
   expect "{found.due}" == "2027-05-02 00:00:00 +03:00"
 
-  to_friday = rounded_in(cairo, at("2027-04-28", "23:30"), 0, date => date.weekday() == 4)
+  eve = at("2027-04-28", "23:30")
+  to_friday = wall_clock_deadline(eve, 0, 7, cairo, date => date.weekday() == 4, round_up: true)
   expect "{to_friday.due}" == "2027-04-30 01:00:00 +03:00"
 }
 
 test "the last millisecond before a jump doesn't round into a closed day" {
   nuuk = named("America/Nuuk")
-  found = rounded_in(nuuk, at("2027-03-25", "23:30"), 24, date => date.weekday() is 5 | 7)
+  start = at("2027-03-25", "23:30")
+  found = wall_clock_deadline(start, 24, 7, nuuk, date => date.weekday() is 5 | 7, round_up: true)
   expect "{found.due}" == "2027-03-29 00:00:00 -01:00"
   expect found.skipped == [day("2027-03-26"), day("2027-03-28")]
 }
 
 test "rounding passes over a date that the clock skips" {
+  // The clock goes from the end of Thursday, December 29 to Saturday.
   apia = named("Pacific/Apia")
-  found = rounded_in(apia, at("2011-12-29", "23:30"), 0, date => date.day == 30)
+  thursday = at("2011-12-29", "23:30")
+  found = wall_clock_deadline(thursday, 0, 7, apia, date => date.day == 30, round_up: true)
   expect "{found.due}" == "2011-12-31 00:00:00 +14:00" and found.skipped.is_empty()
 
-  carried = rounded_in(apia, at("2011-12-28", "23:30"), 0, date => date.day == 29)
-  expect carried.due == found.due and carried.skipped == [day("2011-12-29")]
+  wednesday = at("2011-12-28", "23:30")
+  carried = wall_clock_deadline(wednesday, 0, 7, apia, date => date.day == 29, round_up: true)
+  expect carried.due == found.due and carried.skipped == [thursday.date]
 }
 
 test "the carries on each side of a date that the clock skips share the limit" {
@@ -770,9 +777,10 @@ test "rounding follows the clock back to an earlier date, unless that's closed" 
   // The clock goes back from March 5 02:00 to March 4 23:00.
   casey = named("Antarctica/Casey")
   start = at("2010-03-05", "01:30")
-  expect "{rounded_in(casey, start, 0, _ => false).due}" == "2010-03-04 23:00:00 +08:00"
+  expect "{wall_clock_deadline(start, 0, 7, casey, _ => false, :first, round_up: true).due}"
+    == "2010-03-04 23:00:00 +08:00"
 
-  found = rounded_in(casey, start, 0, date => date.day == 4)
+  found = wall_clock_deadline(start, 0, 7, casey, date => date.day == 4, :first, round_up: true)
   expect "{found.due}" == "2010-03-05 00:00:00 +08:00" and found.skipped.is_empty()
 }
 
@@ -794,15 +802,24 @@ test "a lookup's failure about the date that rounding goes back to is passed on 
 
 test "a day that's already skipped isn't asked about or listed again" with Closures = Weekends {} {
   back = own_zone([(utc("2027-01-11", "01:00"), -2h)])
-  found = rounded_in(back, at("2027-01-10", "00:30"), 0, date => Closures.is_closed(date))
+  start = at("2027-01-10", "00:30")
+  found = wall_clock_deadline(start, 0, 7, back, date => Closures.is_closed(date), round_up: true)
   expect "{found.due}" == "2027-01-11 00:00:00 -02:00" and found.skipped == [day("2027-01-10")]
   expect Closures.is_closed.calls.size == 2
 }
 
 test "on the office's clock, rounding fails if it passes the last date, or the lookup fails" {
   late = at("9999-12-31", "22:30")
-  expect "{rounded_in(new_york(), late, 0, _ => false).due}" == "9999-12-31 23:00:00 -05:00"
-  expect rounded_in(new_york(), late, 1, _ => false) fails NoDeadline.past_last_date
+  expect "{wall_clock_deadline(late, 0, 7, new_york(), _ => false, round_up: true).due}"
+    == "9999-12-31 23:00:00 -05:00"
+  expect wall_clock_deadline(
+    late,
+    1,
+    7,
+    new_york(),
+    _ => false,
+    round_up: true,
+  ) fails NoDeadline.past_last_date
   expect wall_clock_deadline(
     at("2027-12-30", "23:30"),
     0,
