@@ -262,6 +262,7 @@ pub fn OfficeTime.plus_hours(self, hours: Hours) -> OfficeTime? {
 
 const hour_ms = 3_600_000
 const day_ms = 24 * hour_ms
+const last_date = Date { year: 9999, month: 12, day: 31 }
 
 spec fn timeline(at: OfficeTime) -> Int {
   at.date.day_number() * day_ms + at.clock.ms_since_midnight()
@@ -271,10 +272,8 @@ spec fn is_whole_hour(clock: TimeOfDay) -> Bool {
   clock.minute == 0 and clock.second == 0 and clock.ms == 0
 }
 
-// The midnight that ends 9999-12-31.
-spec fn end_of_timeline() -> Int {
-  (Date { year: 9999, month: 12, day: 31 }.day_number() + 1) * day_ms
-}
+// The midnight that ends the last date.
+spec fn end_of_timeline() -> Int { (last_date.day_number() + 1) * day_ms }
 
 // Whether the lookup has said that each date is closed, from one day number to another, including
 // both.

@@ -28,7 +28,7 @@ pub fn wall_clock_deadline<E>(
   }
 
   claim if succeeds {
-    is_true(time_zone, result.plain_sum) and is_true(time_zone, result.due)
+    matches_zone(time_zone, result.plain_sum) and matches_zone(time_zone, result.due)
   }
 
   claim if succeeds {
@@ -67,7 +67,7 @@ pub fn wall_clock_deadline<E>(
   claim if succeeds and round_up { is_whole_hour(result.due.clock) }
   claim if succeeds and round_up {
     any unrounded: ZonedTime {
-      is_true(time_zone, unrounded)
+      matches_zone(time_zone, unrounded)
         and first_day <= unrounded.date.day_number()
         and were_closed(first_day, unrounded.date.day_number() - 1)
         and ask(unrounded.date) returned false
@@ -97,11 +97,11 @@ pub fn wall_clock_deadline<E>(
   claim (succeeds or fails NoDeadline or fails ClockProblem) == (ask never failed)
   claim (fails ClockProblem.shown_twice(_)) == (showing is none and is_repeated(time_zone, start))
   claim if fails ClockProblem.no_such_time(at) {
-    is_skipped(time_zone, start)
+    is_never_shown(time_zone, start)
       or (were_closed(first_day, at.date.day_number() - 1)
         and ask(at.date) returned false
         and shown(time_zone, end) == (first_day * day_ms + at.clock.ms_since_midnight()) * 1000
-        and skips_date(time_zone, at, end))
+        and jumps_over_date(time_zone, at, end))
   }
 
   claim if fails NoDeadline.no_open_day(first, last) {
@@ -166,7 +166,8 @@ pub fn wall_clock_deadline<E>(
 
 fn plain_sum_in(time_zone: Zone, start: Moment, hours: Hours) -> ZonedTime {
   claim if succeeds {
-    result.moment.micros() == start.micros() + hours * hour_ms * 1000 and is_true(time_zone, result)
+    result.moment.micros() == start.micros() + hours * hour_ms * 1000
+      and matches_zone(time_zone, result)
   }
 
   // A Moment stops some 10,000 years after the last date, so a sum that's cut short still fails.
@@ -176,9 +177,9 @@ fn plain_sum_in(time_zone: Zone, start: Moment, hours: Hours) -> ZonedTime {
 // Returns the moment that the caller means by `start`.
 fn start_moment(time_zone: Zone, start: OfficeTime, showing: Showing?) -> Moment {
   claim fails
-    == (is_skipped(time_zone, start) or (showing is none and is_repeated(time_zone, start)))
+    == (is_never_shown(time_zone, start) or (showing is none and is_repeated(time_zone, start)))
   claim if succeeds { is_meant(time_zone, start, showing, result) }
-  claim (fails ClockProblem.no_such_time(start)) == is_skipped(time_zone, start)
+  claim (fails ClockProblem.no_such_time(start)) == is_never_shown(time_zone, start)
   claim (fails ClockProblem.shown_twice(start))
     == (showing is none and is_repeated(time_zone, start))
 
@@ -197,12 +198,12 @@ fn start_moment(time_zone: Zone, start: OfficeTime, showing: Showing?) -> Moment
 fn due_at(time_zone: Zone, at: OfficeTime, from: Moment) -> ZonedTime {
   proved require shown(time_zone, from) <= timeline(at) * 1000 and from.micros() % 1000 == 0
   claim if succeeds {
-    is_true(time_zone, result) and result.date == at.date and from <= result.moment
+    matches_zone(time_zone, result) and result.date == at.date and from <= result.moment
   }
 
   claim if succeeds { is_due(time_zone, at, from, result.moment) }
   claim if fails {
-    fails ClockProblem.no_such_time(at) and skips_date(time_zone, at, from)
+    fails ClockProblem.no_such_time(at) and jumps_over_date(time_zone, at, from)
   }
 
   if next_showing(time_zone, at, from) is some(moment) { return on_clock(time_zone, moment) }

@@ -3,6 +3,9 @@
 
 part of hour_periods
 
+// No zone's clock is further than this from UTC, since it's the limit of OffsetSeconds.
+const max_offset = 611_999s
+
 // Returns the first moment, from `from` on, at which the clock is past a time that it skips.
 fn jump_over(time_zone: Zone, at: OfficeTime, from: Moment) -> Moment {
   proved require never_shows(time_zone, at, from)
@@ -14,16 +17,16 @@ fn jump_over(time_zone: Zone, at: OfficeTime, from: Moment) -> Moment {
       if from <= t < moment { shown(time_zone, t) < timeline(at) * 1000 }
     }
 
-    decreases (1 << 59) - moment.micros()
+    decreases last_moment_us - moment.micros()
 
     // At this offset the clock would come to show `at`, so the change must come first.
-    prove not shows(time_zone, at.in_utc() - time_zone.offset_at(moment).seconds * 1s, at)
+    prove not shows(time_zone, would_show(time_zone, at.in_utc(), as_of: moment), at)
     moment = change
   }
 
   // For the same reason, the changes can't have run out before the clock was past `at`.
-  spec would_show = at.in_utc() - time_zone.offset_at(moment).seconds * 1s
-  prove would_show < moment or not shows(time_zone, would_show, at)
+  spec showing = would_show(time_zone, at.in_utc(), as_of: moment)
+  prove showing < moment or not shows(time_zone, showing, at)
   moment
 }
 
@@ -41,9 +44,9 @@ fn next_showing(time_zone: Zone, at: OfficeTime, from: Moment) -> Moment? {
       if from <= t < since { not shows(time_zone, t, at) }
     }
 
-    decreases (1 << 59) - since.micros()
+    decreases last_moment_us - since.micros()
 
-    moment = at.in_utc() - time_zone.offset_at(since).seconds * 1s
+    moment = would_show(time_zone, at.in_utc(), as_of: since)
     change = time_zone.next_change(since)
     if since <= moment and (change is not some(until) or moment < until) { return moment }
     since = try change
@@ -63,7 +66,7 @@ fn changes_between(time_zone: Zone, after: Moment, through: Moment) -> List<Cloc
   while time_zone.next_change(since) is some(moment) and moment <= through {
     invariant since == after or after < since <= through
     invariant are_the_changes(time_zone, after, since, changes)
-    decreases (1 << 59) - since.micros()
+    decreases last_moment_us - since.micros()
 
     // A zone also changes when it's only renamed, which does nothing to the clock.
     before = time_zone.offset_at(since).seconds
@@ -77,14 +80,16 @@ fn changes_between(time_zone: Zone, after: Moment, through: Moment) -> List<Cloc
   changes
 }
 
-// No zone's clock is further than this from UTC, since it's the limit of OffsetSeconds.
-const max_offset = 611_999s
-
 fn OfficeTime.in_utc(self) -> Moment { @date.at(@clock) }
 
 // What the clock shows at `moment`, as the moment at which UTC shows the same.
 fn reading(time_zone: Zone, moment: Moment) -> Moment {
   moment + time_zone.offset_at(moment).seconds * 1s
+}
+
+// The moment at which the clock would read `wanted`, if it kept the offset that it has `as_of`.
+fn would_show(time_zone: Zone, wanted: Moment, as_of: Moment) -> Moment {
+  wanted - time_zone.offset_at(as_of).seconds * 1s
 }
 
 fn is_on(time_zone: Zone, moment: Moment, date: Date) -> Bool {

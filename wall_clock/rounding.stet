@@ -14,12 +14,14 @@ fn rounded_on_clock<E>(
   carry_limit: CarryLimit,
   is_closed: readonly fn(Date) -> Bool fails E,
 ) -> ZonedTime fails NoDeadline | ClockProblem | E {
-  proved require is_true(time_zone, unrounded) and skipped.size <= carry_limit
+  proved require matches_zone(time_zone, unrounded) and skipped.size <= carry_limit
   proved require every skip in skipped { skip < unrounded.date }
   spec already_skipped = old skipped
 
   claim if succeeds {
-    is_true(time_zone, result) and is_whole_hour(result.clock) and unrounded.moment <= result.moment
+    matches_zone(time_zone, result)
+      and is_whole_hour(result.clock)
+      and unrounded.moment <= result.moment
   }
 
   claim if succeeds { may_pass_all(time_zone, unrounded.moment, result.moment) }
@@ -83,7 +85,7 @@ fn rounded_on_clock<E>(
   // This repeats only if the clock shows no whole hour on the open day.
   spec var added = List<Date>()
   loop {
-    invariant is_true(time_zone, due)
+    invariant matches_zone(time_zone, due)
       and is_whole_hour(due.clock)
       and unrounded.moment <= due.moment
     invariant may_pass_all(time_zone, unrounded.moment, due.moment)
@@ -95,7 +97,7 @@ fn rounded_on_clock<E>(
 
     invariant skipped == already_skipped + added and skipped.size <= carry_limit
     invariant are_the_closed_days(unrounded.date.day_number() + 1, added)
-    decreases 3_000_000 - due.date.day_number()
+    decreases last_date.day_number() - due.date.day_number()
 
     (open_day, also_skipped) = first_open_day(due.date, carry_limit - skipped.size, is_closed)
     spec added = added + also_skipped
@@ -111,9 +113,9 @@ fn rounded_on_clock<E>(
 // Returns the first whole hour that the clock shows from `from` on, leaving out those on any date
 // before `not_before`.
 fn next_whole_hour(time_zone: Zone, from: ZonedTime, not_before: Date? = none) -> ZonedTime {
-  proved require is_true(time_zone, from)
+  proved require matches_zone(time_zone, from)
   claim if succeeds {
-    is_true(time_zone, result)
+    matches_zone(time_zone, result)
       and is_whole_hour(result.clock)
       and is_next_hour(time_zone, from.moment, not_before, result.moment)
   }
@@ -136,20 +138,20 @@ fn next_whole_hour(time_zone: Zone, from: ZonedTime, not_before: Date? = none) -
 
   var since = from.moment
   loop {
-    // A Moment stops some 10,000 years after the last date, so one that's cut short still fails.
+    // No whole hour has been passed, except perhaps one so late that the call fails anyway.
     invariant from.moment <= since and every t: Moment {
-      if from.moment <= t < since and t.micros() < 1 << 58 {
+      if from.moment <= t < since and t.micros() < safe_moment_us {
         not is_hour_on(time_zone, t, not_before)
       }
     }
 
     invariant shown(time_zone, since) >= time.min_millis * 1000
       or changes_outside_dates(time_zone, from.moment)
-    decreases (1 << 59) - since.micros()
+    decreases last_moment_us - since.micros()
 
     var hour = reading(time_zone, since).round_up(1h)
     if not_before is some(date) { hour = max(hour, date.start_of_day()) }
-    moment = hour - time_zone.offset_at(since).seconds * 1s
+    moment = would_show(time_zone, hour, as_of: since)
     if time_zone.next_change(since) is some(change) and change <= moment {
       since = change
     } else {

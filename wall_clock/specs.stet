@@ -3,6 +3,14 @@
 
 part of hour_periods
 
+// The latest that a Moment can be, in about the year 20,000. Arithmetic stops there, so each loop
+// that steps through a zone's changes has to end by then.
+const last_moment_us = 1 << 59
+
+// A moment in about the year 11,000. It's too late for any offset to give it a Date, and too early
+// for an offset or an hour to take it to `last_moment_us`. Any such moment would do.
+const safe_moment_us = last_moment_us / 2
+
 spec fn offset(time_zone: Zone, moment: Moment) -> Int { time_zone.offset_at(moment).seconds }
 
 // What the clock shows, in microseconds along the timeline.
@@ -21,11 +29,11 @@ spec fn adds_up(at: ZonedTime) -> Bool {
 }
 
 // Whether this is what the zone's clock shows at that moment.
-spec fn is_true(time_zone: Zone, at: ZonedTime) -> Bool {
+spec fn matches_zone(time_zone: Zone, at: ZonedTime) -> Bool {
   adds_up(at) and at.offset_seconds == offset(time_zone, at.moment)
 }
 
-spec fn is_skipped(time_zone: Zone, at: OfficeTime) -> Bool {
+spec fn is_never_shown(time_zone: Zone, at: OfficeTime) -> Bool {
   every t: Moment { not shows(time_zone, t, at) }
 }
 
@@ -93,7 +101,7 @@ spec fn is_due(time_zone: Zone, at: OfficeTime, from: Moment, due: Moment) -> Bo
 }
 
 // Whether the clock passes `at` by a jump from an earlier date to a later one.
-spec fn skips_date(time_zone: Zone, at: OfficeTime, from: Moment) -> Bool {
+spec fn jumps_over_date(time_zone: Zone, at: OfficeTime, from: Moment) -> Bool {
   never_shows(time_zone, at, from) and any jump: Moment {
     is_jump(time_zone, at, from, jump)
       and shown_day(time_zone, (jump - 1us).round_down(1ms))
@@ -180,7 +188,7 @@ spec fn are_the_changes(
   (every change in changes {
     after < change.to.moment <= through
       and changes_at(time_zone, change.to.moment)
-      and is_true(time_zone, change.to)
+      and matches_zone(time_zone, change.to)
       and adds_up(change.from)
       and change.from.moment == change.to.moment
       and change.from.offset_seconds == offset(time_zone, change.to.moment - 1us)
