@@ -69,17 +69,17 @@ pub fn deadline<E>(
   is_closed: readonly fn(Date) -> Bool fails E,
   round_up: Bool = false,
 ) -> Deadline fails NoDeadline | E {
-  spec sum = timeline(start) + hours * hour_ms
-  spec first_day = sum.floor_div(day_ms)
-  spec rounded = if round_up { sum.ceil_div(hour_ms) * hour_ms } else { sum }
+  spec sum = timeline(start) + hours * hour_us
+  spec first_day = sum.floor_div(day_us)
+  spec rounded = if round_up { sum.ceil_div(hour_us) * hour_us } else { sum }
 
   // This is 1 if rounding reaches midnight, and otherwise 0.
-  spec extra_day = rounded.floor_div(day_ms) - first_day
+  spec extra_day = rounded.floor_div(day_us) - first_day
 
   // The deadline is the plain sum, rounded if asked, and one whole day for each that was skipped.
   claim if succeeds {
     timeline(result.plain_sum) == sum
-      and timeline(result.due) == rounded + result.skipped.size * day_ms
+      and timeline(result.due) == rounded + result.skipped.size * day_us
   }
 
   // The skipped days leave none out but the open one that rounding left, and the lookup said that
@@ -127,7 +127,7 @@ pub fn deadline<E>(
       })
   }
 
-  claim if fails NoDeadline.past_last_date { rounded + carry_limit * day_ms >= end_of_timeline() }
+  claim if fails NoDeadline.past_last_date { rounded + carry_limit * day_us >= end_of_timeline() }
   claim if fails NoDeadline.no_open_day(first, last) {
     were_closed(first.day_number(), last.day_number())
       and if first.day_number() == first_day {
@@ -146,7 +146,7 @@ pub fn deadline<E>(
   (date, skipped) = first_open_day(plain_sum.date, carry_limit, is_closed)
   var due = OfficeTime { date, clock: plain_sum.clock }
   if round_up { due = due.rounded_up() else fail NoDeadline.past_last_date }
-  prove timeline(due) == rounded + skipped.size * day_ms
+  prove timeline(due) == rounded + skipped.size * day_us
   prove due.date.day_number() == date.day_number() + extra_day
   if due.date == date { return Deadline { due, plain_sum, skipped } }
 
@@ -157,7 +157,7 @@ pub fn deadline<E>(
 
 // Returns the first whole hour from this time on, or none if that's after 9999-12-31.
 fn OfficeTime.rounded_up(self) -> OfficeTime? {
-  spec hour = timeline(self).ceil_div(hour_ms) * hour_ms
+  spec hour = timeline(self).ceil_div(hour_us) * hour_us
 
   claim (result is not none) == (hour < end_of_timeline())
   claim if result is some(at) { timeline(at) == hour and is_whole_hour(at.clock) }
@@ -201,7 +201,7 @@ fn first_open_day<E>(
   claim (succeeds or fails NoDeadline) == (ask never failed)
   claim if fails NoDeadline(_) { were_closed(first_day, first_day + carry_limit) }
   claim if fails NoDeadline.past_last_date {
-    (first_day + carry_limit + 1) * day_ms > end_of_timeline()
+    (first_day + carry_limit + 1) * day_us > end_of_timeline()
   }
 
   claim if fails NoDeadline.no_open_day(first, last) {
@@ -249,8 +249,8 @@ fn ask<E>(date: Date, is_closed: readonly fn(Date) -> Bool fails E) -> Bool fail
 // Returns the plain sum, which counts every hour whether or not the office is open. Returns none if
 // that's after 9999-12-31, the last day that a Date can hold.
 pub fn OfficeTime.plus_hours(self, hours: Hours) -> OfficeTime? {
-  claim (result is not none) == (timeline(self) + hours * hour_ms < end_of_timeline())
-  claim if result is some(sum) { timeline(sum) == timeline(self) + hours * hour_ms }
+  claim (result is not none) == (timeline(self) + hours * hour_us < end_of_timeline())
+  claim if result is some(sum) { timeline(sum) == timeline(self) + hours * hour_us }
 
   // Whole days are split off first, so that no length can overflow.
   hour = @clock.hour + hours % 24
@@ -258,22 +258,29 @@ pub fn OfficeTime.plus_hours(self, hours: Hours) -> OfficeTime? {
   OfficeTime { date, clock: TimeOfDay { ..@clock, hour: hour % 24 } }
 }
 
-// The claims measure time in milliseconds along one line, which has no dates or hours to carry.
+// The claims measure time along one line, which has no dates or hours to carry. All of them count
+// in microseconds since 1970, as a Moment does.
 
-const hour_ms = 3_600_000
-const day_ms = 24 * hour_ms
+const millisecond_us = 1000
+const second_us = 1000 * millisecond_us
+const hour_us = 3600 * second_us
+const day_us = 24 * hour_us
+const first_date = Date { year: 0, month: 1, day: 1 }
 const last_date = Date { year: 9999, month: 12, day: 31 }
 
 spec fn timeline(at: OfficeTime) -> Int {
-  at.date.day_number() * day_ms + at.clock.ms_since_midnight()
+  at.date.day_number() * day_us + at.clock.ms_since_midnight() * millisecond_us
 }
 
 spec fn is_whole_hour(clock: TimeOfDay) -> Bool {
   clock.minute == 0 and clock.second == 0 and clock.ms == 0
 }
 
+// The midnight that begins the first date.
+spec fn start_of_timeline() -> Int { first_date.day_number() * day_us }
+
 // The midnight that ends the last date.
-spec fn end_of_timeline() -> Int { (last_date.day_number() + 1) * day_ms }
+spec fn end_of_timeline() -> Int { (last_date.day_number() + 1) * day_us }
 
 // Whether the lookup has said that each date is closed, from one day number to another, including
 // both.

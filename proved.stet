@@ -10,6 +10,10 @@ import ./hour_periods {
   deadline, wall_clock_deadline,
 }
 
+// These aren't the package's own constants, so that a slip in those would show here.
+const hour_ms = 3_600_000
+const hour_us = 3_600_000_000
+
 // The other claims take their inputs in the package's own types, so they'd stay true if one of
 // those types came to turn away a real start, length or limit.
 pub fn from_plain_values(date: Date, clock: TimeOfDay, hours: Int, carry_limit: Int) -> Deadline {
@@ -33,7 +37,8 @@ pub fn by_calendar(
   // Nobody is told to file on a closed day, or before their hours are up.
   claim if succeeds { not closed.has(result.due.date) }
   claim if succeeds {
-    result.due.date.at(result.due.clock).ms() - start.date.at(start.clock).ms() >= hours * 3_600_000
+    result.due.date.at(result.due.clock).micros() - start.date.at(start.clock).micros()
+      >= hours * hour_us
   }
 
   // Nobody is told that they have longer than they do.
@@ -126,7 +131,7 @@ pub fn by_any_answers(
   }, round_up)
 }
 
-spec fn is_on_the_hour(clock: TimeOfDay) -> Bool { clock.ms_since_midnight() % 3_600_000 == 0 }
+spec fn is_on_the_hour(clock: TimeOfDay) -> Bool { clock.ms_since_midnight() % hour_ms == 0 }
 
 // A call whose waits have no limit can't be proved to end, so this leaves out the wait.
 pub fn without_waiting(
@@ -213,7 +218,7 @@ pub fn wall_clock_by_calendar(
   claim if succeeds {
     any began: Moment {
       time_zone.shows(began, LocalTime { date: start.date, time: start.clock })
-        and result.due.moment.micros() - began.micros() >= hours * 3_600_000_000
+        and result.due.moment.micros() - began.micros() >= hours * hour_us
     }
   }
 
@@ -304,7 +309,7 @@ pub fn both_ways(
   spec is_steady = never_changes and keeps_its_answers()
 
   prove if never_changes {
-    found.plain_sum.moment.micros() == began.micros() + hours * 3_600_000_000
+    found.plain_sum.moment.micros() == began.micros() + hours * hour_us
   }
 
   prove if never_changes {

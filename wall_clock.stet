@@ -24,7 +24,7 @@ pub fn wall_clock_deadline<E>(
 
   // The plain sum is exactly the hours after the start, and each time is what the clock shows.
   claim if succeeds {
-    result.plain_sum.moment.micros() == meant.micros() + hours * hour_ms * 1000
+    result.plain_sum.moment.micros() == meant.micros() + hours * hour_us
   }
 
   claim if succeeds {
@@ -100,7 +100,8 @@ pub fn wall_clock_deadline<E>(
     is_never_shown(time_zone, start)
       or (were_closed(first_day, at.date.day_number() - 1)
         and ask(at.date) returned false
-        and shown(time_zone, end) == (first_day * day_ms + at.clock.ms_since_midnight()) * 1000
+        and shown(time_zone, end)
+          == first_day * day_us + at.clock.ms_since_midnight() * millisecond_us
         and jumps_over_date(time_zone, at, end))
   }
 
@@ -114,12 +115,12 @@ pub fn wall_clock_deadline<E>(
   claim if fails NoDeadline.past_last_date {
     changes_outside_dates(time_zone, meant)
       or (were_closed(first_day, first_day + carry_limit)
-        and (first_day + carry_limit) * day_ms >= end_of_timeline())
+        and (first_day + carry_limit) * day_us >= end_of_timeline())
       or (round_up and rounded_on_clock failed _)  // Its own claims say when that is.
   }
 
   claim if fails ClockProblem.before_first_date {
-    changes_outside_dates(time_zone, meant) or first_day * day_ms < time.min_millis
+    changes_outside_dates(time_zone, meant) or first_day * day_us < start_of_timeline()
   }
 
   began = start_moment(time_zone, start, showing)
@@ -166,8 +167,7 @@ pub fn wall_clock_deadline<E>(
 
 fn plain_sum_in(time_zone: Zone, start: Moment, hours: Hours) -> ZonedTime {
   claim if succeeds {
-    result.moment.micros() == start.micros() + hours * hour_ms * 1000
-      and matches_zone(time_zone, result)
+    result.moment.micros() == start.micros() + hours * hour_us and matches_zone(time_zone, result)
   }
 
   // A Moment stops some 10,000 years after the last date, so a sum that's cut short still fails.
@@ -196,7 +196,7 @@ fn start_moment(time_zone: Zone, start: OfficeTime, showing: Showing?) -> Moment
 // Returns the deadline for the time `at` on an open day. It looks no earlier than `from`, the plain
 // sum, which may itself be the second showing of `at`.
 fn due_at(time_zone: Zone, at: OfficeTime, from: Moment) -> ZonedTime {
-  proved require shown(time_zone, from) <= timeline(at) * 1000 and from.micros() % 1000 == 0
+  proved require shown(time_zone, from) <= timeline(at) and from.micros() % millisecond_us == 0
   claim if succeeds {
     matches_zone(time_zone, result) and result.date == at.date and from <= result.moment
   }

@@ -14,7 +14,7 @@ fn jump_over(time_zone: Zone, at: OfficeTime, from: Moment) -> Moment {
   var moment = from
   while reading(time_zone, moment) < at.in_utc() and time_zone.next_change(moment) is some(change) {
     invariant from <= moment and every t: Moment {
-      if from <= t < moment { shown(time_zone, t) < timeline(at) * 1000 }
+      if from <= t < moment { shown(time_zone, t) < timeline(at) }
     }
 
     decreases last_moment_us - moment.micros()
@@ -103,14 +103,14 @@ fn on_clock(time_zone: Zone, moment: Moment) -> ZonedTime {
 // Reads a clock that has this offset. `Zone.to_local` won't do, since it gives the nearest date in
 // place of one that a Date can't hold.
 fn zoned(moment: Moment, offset_seconds: OffsetSeconds) -> ZonedTime {
-  spec ms = moment.ms() + offset_seconds * 1000
+  spec shown_us = moment.micros() + offset_seconds * second_us
 
   claim if succeeds {
     result.moment == moment and result.offset_seconds == offset_seconds and adds_up(result)
   }
 
-  claim (fails ClockProblem.before_first_date) == (ms < time.min_millis)
-  claim (fails NoDeadline.past_last_date) == (ms >= end_of_timeline())
+  claim (fails ClockProblem.before_first_date) == (shown_us < start_of_timeline())
+  claim (fails NoDeadline.past_last_date) == (shown_us >= end_of_timeline())
 
   in_utc = moment + offset_seconds * 1s
   if in_utc.ms() < time.min_millis { fail ClockProblem.before_first_date }

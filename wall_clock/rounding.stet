@@ -131,7 +131,7 @@ fn next_whole_hour(time_zone: Zone, from: ZonedTime, not_before: Date? = none) -
   claim if fails NoDeadline(_) {
     fails NoDeadline.past_last_date and every t: Moment {
       if from.moment <= t and is_hour_on(time_zone, t, not_before) {
-        shown(time_zone, t) >= end_of_timeline() * 1000 or has_gone_back(time_zone, from.moment, t)
+        shown(time_zone, t) >= end_of_timeline() or has_gone_back(time_zone, from.moment, t)
       }
     }
   }
@@ -145,7 +145,7 @@ fn next_whole_hour(time_zone: Zone, from: ZonedTime, not_before: Date? = none) -
       }
     }
 
-    invariant shown(time_zone, since) >= time.min_millis * 1000
+    invariant shown(time_zone, since) >= start_of_timeline()
       or changes_outside_dates(time_zone, from.moment)
     decreases last_moment_us - since.micros()
 

@@ -15,17 +15,17 @@ spec fn offset(time_zone: Zone, moment: Moment) -> Int { time_zone.offset_at(mom
 
 // What the clock shows, in microseconds along the timeline.
 spec fn shown(time_zone: Zone, moment: Moment) -> Int {
-  moment.micros() + offset(time_zone, moment) * 1_000_000
+  moment.micros() + offset(time_zone, moment) * second_us
 }
 
 spec fn shows(time_zone: Zone, moment: Moment, at: OfficeTime) -> Bool {
-  shown(time_zone, moment) == timeline(at) * 1000
+  shown(time_zone, moment) == timeline(at)
 }
 
-// Whether the date and the clock are the moment plus the offset.
+// Whether the date and the clock are the moment plus the offset, to the clock's whole millisecond.
 spec fn adds_up(at: ZonedTime) -> Bool {
-  at.date.day_number() * day_ms + at.clock.ms_since_midnight()
-    == at.moment.ms() + at.offset_seconds * 1000
+  timeline(OfficeTime { date: at.date, clock: at.clock })
+    == at.moment.ms() * millisecond_us + at.offset_seconds * second_us
 }
 
 // Whether this is what the zone's clock shows at that moment.
@@ -77,13 +77,13 @@ spec fn is_first_showing(time_zone: Zone, at: OfficeTime, from: Moment, moment: 
 
 // Whether the clock is first past `at` at this moment.
 spec fn is_jump(time_zone: Zone, at: OfficeTime, from: Moment, moment: Moment) -> Bool {
-  from <= moment and shown(time_zone, moment) > timeline(at) * 1000 and every t: Moment {
-    if from <= t < moment { shown(time_zone, t) < timeline(at) * 1000 }
+  from <= moment and shown(time_zone, moment) > timeline(at) and every t: Moment {
+    if from <= t < moment { shown(time_zone, t) < timeline(at) }
   }
 }
 
 spec fn shown_day(time_zone: Zone, moment: Moment) -> Int {
-  shown(time_zone, moment).floor_div(day_ms * 1000)
+  shown(time_zone, moment).floor_div(day_us)
 }
 
 // Rule 2 in NOTES.md: whether a deadline that carries to `at`, from a plain sum at `from`, is due
@@ -95,7 +95,7 @@ spec fn is_due(time_zone: Zone, at: OfficeTime, from: Moment, due: Moment) -> Bo
         and if shown_day(time_zone, jump) == at.date.day_number() {
           due == jump
         } else {
-          due.micros() % 1000 == 0 and 0 < jump.micros() - due.micros() <= 1000
+          due.micros() % millisecond_us == 0 and 0 < jump.micros() - due.micros() <= millisecond_us
         }
     })
 }
@@ -111,7 +111,7 @@ spec fn jumps_over_date(time_zone: Zone, at: OfficeTime, from: Moment) -> Bool {
 }
 
 spec fn is_hour_on(time_zone: Zone, moment: Moment, not_before: Date?) -> Bool {
-  shown(time_zone, moment).floor_mod(hour_ms * 1000) == 0
+  shown(time_zone, moment).floor_mod(hour_us) == 0
     and if not_before is some(date) {
       shown_day(time_zone, moment) >= date.day_number()
     } else {
@@ -172,12 +172,12 @@ spec fn changes_outside_dates(time_zone: Zone, after: Moment) -> Bool {
   any t: Moment {
     after < t
       and changes_at(time_zone, t)
-      and not (has_date(t.ms() + offset(time_zone, t) * 1000)
-        and has_date(t.ms() + offset(time_zone, t - 1us) * 1000))
+      and not (has_date(shown(time_zone, t))
+        and has_date(t.micros() + offset(time_zone, t - 1us) * second_us))
   }
 }
 
-spec fn has_date(ms: Int) -> Bool { time.min_millis <= ms < end_of_timeline() }
+spec fn has_date(shown_us: Int) -> Bool { start_of_timeline() <= shown_us < end_of_timeline() }
 
 spec fn are_the_changes(
   time_zone: Zone,
