@@ -127,42 +127,38 @@ pub fn wall_clock_deadline<E>(
   plain_sum = plain_sum_in(time_zone, began, hours)
 
   // Carrying counts dates, so it finds the same open day as it would in standard time.
-  (open_day, carried) = first_open_day(plain_sum.date, carry_limit, is_closed)
+  var (open_day, skipped) = first_open_day(plain_sum.date, carry_limit, is_closed)
+
+  // `first_open_day` speaks of the plain sum's date, and the claims above of `first_day`.
   prove plain_sum.date.day_number() == first_day
   prove were_closed(first_day, open_day.day_number() - 1)
-  due = due_at(
-    time_zone,
-    OfficeTime { date: open_day, clock: plain_sum.clock },
-    from: plain_sum.moment,
-  )
-  changes = changes_between(time_zone, after: began, through: due.moment)
-  if not round_up {
-    return WallClockDeadline { due, plain_sum, skipped: carried, changes }
+
+  unrounded =
+    due_at(time_zone, OfficeTime { date: open_day, clock: plain_sum.clock }, from: plain_sum.moment)
+
+  // Listing the changes can fail. That comes before rounding, so that a call which fails without
+  // rounding fails in the same way with it.
+  var due = unrounded, changes = changes_between(time_zone, after: began, through: unrounded.moment)
+  if round_up {
+    due = rounded_on_clock(time_zone, unrounded, edit skipped, carry_limit, is_closed)
+    changes = changes_between(time_zone, after: began, through: due.moment)
+
+    // `skipped` has every day that the lookup said is closed. The carry listed those before the
+    // open day, rounding didn't ask about that day again, and it listed those after it.
+    prove every date: Date {
+      if plain_sum.date <= date < open_day { skipped.has(date) }
+    }
+
+    prove ask(open_day) never returned true
+    prove every date: Date {
+      ask(date) never returned true or date <= open_day or skipped.has(date)
+    }
+
+    // This shows the prover which time is the `unrounded` that the claim on rounding asks for.
+    prove is_rounded(time_zone, unrounded.moment, due.moment)
   }
 
-  // Rounding comes last, so that it can't get ahead of a failure that the call has without it.
-  spec already_skipped = carried
-  var skipped = carried
-  rounded = rounded_on_clock(time_zone, due, edit skipped, carry_limit, is_closed)
-  spec also_skipped = skipped[already_skipped.size..]
-  prove every date: Date {
-    if plain_sum.date <= date < due.date { already_skipped.has(date) }
-  }
-
-  prove ask(due.date) never returned true
-  prove every date: Date {
-    ask(date) never returned true
-      or date.day_number() <= due.date.day_number()
-      or also_skipped.has(date)
-  }
-
-  prove is_rounded(time_zone, due.moment, rounded.moment)
-  WallClockDeadline {
-    due: rounded,
-    plain_sum,
-    skipped,
-    changes: changes_between(time_zone, after: began, through: rounded.moment),
-  }
+  WallClockDeadline { due, plain_sum, skipped, changes }
 }
 
 fn plain_sum_in(time_zone: Zone, start: Moment, hours: Hours) -> ZonedTime {

@@ -6,7 +6,8 @@ part of hour_periods
 // that it passes over to `skipped`.
 //
 // An importer's proofs read this code, with no invariants about their own lookup. They can follow
-// it because it adds to one list, and leaves straight after it has found the open day.
+// it because it adds to one list, and leaves straight after it has found the open day. Run
+// slow/callers_proof.sh after any change to it.
 fn rounded_on_clock<E>(
   time_zone: Zone,
   unrounded: ZonedTime,
@@ -106,6 +107,7 @@ fn rounded_on_clock<E>(
     if due.date == open_day { break }
   }
 
+  // The invariants speak of `added`, and the claims of the end of `skipped`.
   prove skipped[already_skipped.size..] == added
   due
 }
