@@ -1,5 +1,11 @@
-// This file is only here for its proofs, and the package's users can't import it. The claims on
-// `deadline` and `wall_clock_deadline` are proved for the lookups that they're given here.
+// This file is only here for its proofs, and the package's users can't import it. Stet proves a
+// function that takes a lookup only for the lookups that it's given. So the functions here give
+// `deadline` and `wall_clock_deadline` lookups that stand in for a caller's, and add claims of
+// their own. After the terms that they share, they come in three sections:
+//
+// 1. One call, with a lookup that may give any answer.
+// 2. One call, with any fixed calendar.
+// 3. Two calls, compared.
 
 must be proved
 
@@ -14,54 +20,6 @@ import ./hour_periods {
 const hour_ms = 3_600_000
 const hour_us = 3_600_000_000
 
-// The other claims take their inputs in the package's own types, so they'd stay true if one of
-// those types came to turn away a real start, length or limit.
-pub fn from_plain_values(date: Date, clock: TimeOfDay, hours: Int, carry_limit: Int) -> Deadline {
-  require hours >= 0 and carry_limit >= 0
-  claim never panics
-
-  by_any_answers(OfficeTime { date, clock }, hours, carry_limit)
-}
-
-// States the rules for any fixed calendar, in terms of its closed days and not of the lookup's
-// calls.
-pub fn by_calendar(
-  start: OfficeTime,
-  hours: Hours,
-  carry_limit: CarryLimit,
-  closed: Set<Date>,
-) -> Deadline {
-  claim never panics
-  claim terminates
-
-  // Nobody is told to file on a closed day, or before their hours are up.
-  claim if succeeds { not closed.has(result.due.date) }
-  claim if succeeds {
-    result.due.date.at(result.due.clock).micros() - start.date.at(start.clock).micros()
-      >= hours * hour_us
-  }
-
-  // Nobody is told that they have longer than they do.
-  claim if succeeds {
-    every date: Date {
-      if result.plain_sum.date <= date < result.due.date {
-        closed.has(date) and result.skipped.has(date)
-      }
-    }
-  }
-
-  // This ties what `deadline` claims about the lookup's answers to the calendar.
-  claim every hour_periods.ask(date) returned answer { answer == closed.has(date) }
-
-  // Nobody is refused a deadline that exists.
-  claim succeeds
-    == (start.plus_hours(hours) is some(sum) and any date: Date {
-      0 <= time.days_between(sum.date, date) <= carry_limit and not closed.has(date)
-    })
-
-  deadline(start, hours, carry_limit, date => closed.has(date))
-}
-
 pub data Unavailable { reason: Int }
 
 // Stands for a lookup that may wait, and may give any answer at any time, or fail.
@@ -69,6 +27,20 @@ pub port Closures {
   wait() readonly within forever
   is_closed(date: Date) readonly -> Bool fails Unavailable
 }
+
+// What `both_ways` makes of either call.
+pub type Outcome = found(Deadline) | refused(NoDeadline) | clock_problem
+
+spec fn is_on_the_hour(clock: TimeOfDay) -> Bool { clock.ms_since_midnight() % hour_ms == 0 }
+
+// Whether the lookup has given only one answer about each day.
+spec fn keeps_its_answers() -> Bool {
+  every date: Date {
+    hour_periods.ask(date) never returned true or hour_periods.ask(date) never returned false
+  }
+}
+
+// 1. One call, with a lookup that may give any answer, or fail.
 
 // States the rules in terms of what the caller's own lookup was asked and what it said. The claims
 // on `deadline` only see `ask`, so they'd miss a call that went round it, or an answer it changed.
@@ -131,8 +103,6 @@ pub fn by_any_answers(
   }, round_up)
 }
 
-spec fn is_on_the_hour(clock: TimeOfDay) -> Bool { clock.ms_since_midnight() % hour_ms == 0 }
-
 // A call whose waits have no limit can't be proved to end, so this leaves out the wait.
 pub fn without_waiting(
   start: OfficeTime,
@@ -146,8 +116,16 @@ pub fn without_waiting(
   deadline(start, hours, carry_limit, date => Closures.is_closed(date), round_up)
 }
 
-// The rest do the same for the office's wall clock, in any zone.
+// The other claims take their inputs in the package's own types, so they'd stay true if one of
+// those types came to turn away a real start, length or limit.
+pub fn from_plain_values(date: Date, clock: TimeOfDay, hours: Int, carry_limit: Int) -> Deadline {
+  require hours >= 0 and carry_limit >= 0
+  claim never panics
 
+  by_any_answers(OfficeTime { date, clock }, hours, carry_limit)
+}
+
+// Does what `by_any_answers` does, on the office's clock and without rounding.
 pub fn wall_clock_by_any_answers(
   start: OfficeTime,
   hours: Hours,
@@ -182,6 +160,8 @@ pub fn wall_clock_by_any_answers(
   }, showing)
 }
 
+// Does what `without_waiting` does. It's also how the claims on `wall_clock_deadline` come to be
+// proved for any answers with rounding.
 pub fn wall_clock_without_waiting(
   start: OfficeTime,
   hours: Hours,
@@ -202,6 +182,90 @@ pub fn wall_clock_without_waiting(
     showing,
     round_up,
   )
+}
+
+// The others pass `showing` on, so they'd stay true if leaving it out came to mean a guess.
+pub fn wall_clock_without_showing(
+  start: OfficeTime,
+  hours: Hours,
+  carry_limit: CarryLimit,
+  time_zone: Zone,
+  round_up: Bool,
+) -> WallClockDeadline {
+  spec served = LocalTime { date: start.date, time: start.clock }
+  spec is_shown_twice = any first: Moment {
+    time_zone.shows(first, served)
+      and any second: Moment { first < second and time_zone.shows(second, served) }
+  }
+
+  // A caller who doesn't say which start they mean is refused, just when there's more than one.
+  claim (fails ClockProblem.shown_twice(start)) == is_shown_twice
+  claim if is_shown_twice { Closures.is_closed never called }
+
+  wall_clock_deadline(
+    start,
+    hours,
+    carry_limit,
+    time_zone,
+    date => Closures.is_closed(date),
+    round_up: round_up,
+  )
+}
+
+// 2. One call, with any fixed calendar.
+
+// States the rules for any fixed calendar, in terms of its closed days and not of the lookup's
+// calls.
+pub fn by_calendar(
+  start: OfficeTime,
+  hours: Hours,
+  carry_limit: CarryLimit,
+  closed: Set<Date>,
+) -> Deadline {
+  claim never panics
+  claim terminates
+
+  // Nobody is told to file on a closed day, or before their hours are up.
+  claim if succeeds { not closed.has(result.due.date) }
+  claim if succeeds {
+    result.due.date.at(result.due.clock).micros() - start.date.at(start.clock).micros()
+      >= hours * hour_us
+  }
+
+  // Nobody is told that they have longer than they do.
+  claim if succeeds {
+    every date: Date {
+      if result.plain_sum.date <= date < result.due.date {
+        closed.has(date) and result.skipped.has(date)
+      }
+    }
+  }
+
+  // This ties what `deadline` claims about the lookup's answers to the calendar.
+  claim every hour_periods.ask(date) returned answer { answer == closed.has(date) }
+
+  // Nobody is refused a deadline that exists.
+  claim succeeds
+    == (start.plus_hours(hours) is some(sum) and any date: Date {
+      0 <= time.days_between(sum.date, date) <= carry_limit and not closed.has(date)
+    })
+
+  deadline(start, hours, carry_limit, date => closed.has(date))
+}
+
+// States a calendar's rules as an importer has to, without naming the private `ask`.
+pub fn rounded_by_calendar(
+  start: OfficeTime,
+  hours: Hours,
+  carry_limit: CarryLimit,
+  closed: Set<Date>,
+) -> Deadline {
+  claim if succeeds { not closed.has(result.due.date) }
+  claim if succeeds {
+    every date in result.skipped { closed.has(date) }
+  }
+
+  deadline(start, hours, carry_limit, date => closed.has(date), round_up: true)
 }
 
 // States what must never happen to a clerk, in the zone library's terms and not the package's.
@@ -236,35 +300,33 @@ pub fn wall_clock_by_calendar(
   wall_clock_deadline(start, hours, carry_limit, time_zone, date => closed.has(date), showing)
 }
 
-// The others pass `showing` on, so they'd stay true if leaving it out came to mean a guess.
-pub fn wall_clock_without_showing(
+// Does what `rounded_by_calendar` does. It stops proving if `rounded_on_clock` takes a shape that
+// an importer's proof can't follow.
+pub fn wall_clock_rounded_by_calendar(
   start: OfficeTime,
   hours: Hours,
   carry_limit: CarryLimit,
   time_zone: Zone,
-  round_up: Bool,
+  showing: Showing?,
+  closed: Set<Date>,
 ) -> WallClockDeadline {
-  spec served = LocalTime { date: start.date, time: start.clock }
-  spec is_shown_twice = any first: Moment {
-    time_zone.shows(first, served)
-      and any second: Moment { first < second and time_zone.shows(second, served) }
+  claim if succeeds { not closed.has(result.due.date) }
+  claim if succeeds {
+    every date in result.skipped { closed.has(date) }
   }
-
-  // A caller who doesn't say which start they mean is refused, just when there's more than one.
-  claim (fails ClockProblem.shown_twice(start)) == is_shown_twice
-  claim if is_shown_twice { Closures.is_closed never called }
 
   wall_clock_deadline(
     start,
     hours,
     carry_limit,
     time_zone,
-    date => Closures.is_closed(date),
-    round_up: round_up,
+    date => closed.has(date),
+    showing,
+    round_up: true,
   )
 }
 
-pub type Outcome = found(Deadline) | refused(NoDeadline) | clock_problem
+// 3. Two calls, compared.
 
 // Asks both ways. In a zone whose clock never changes, they give the same dates, times and
 // failures, unless the lookup fails or changes its answer.
@@ -354,55 +416,7 @@ pub fn both_ways(
   )
 }
 
-// Whether the lookup has given only one answer about each day.
-spec fn keeps_its_answers() -> Bool {
-  every date: Date {
-    hour_periods.ask(date) never returned true or hour_periods.ask(date) never returned false
-  }
-}
-
-// These two state a calendar's rules as an importer has to, without naming the private `ask`.
-
-pub fn rounded_by_calendar(
-  start: OfficeTime,
-  hours: Hours,
-  carry_limit: CarryLimit,
-  closed: Set<Date>,
-) -> Deadline {
-  claim if succeeds { not closed.has(result.due.date) }
-  claim if succeeds {
-    every date in result.skipped { closed.has(date) }
-  }
-
-  deadline(start, hours, carry_limit, date => closed.has(date), round_up: true)
-}
-
-pub fn wall_clock_rounded_by_calendar(
-  start: OfficeTime,
-  hours: Hours,
-  carry_limit: CarryLimit,
-  time_zone: Zone,
-  showing: Showing?,
-  closed: Set<Date>,
-) -> WallClockDeadline {
-  claim if succeeds { not closed.has(result.due.date) }
-  claim if succeeds {
-    every date in result.skipped { closed.has(date) }
-  }
-
-  wall_clock_deadline(
-    start,
-    hours,
-    carry_limit,
-    time_zone,
-    date => closed.has(date),
-    showing,
-    round_up: true,
-  )
-}
-
-// The last two ask without rounding and then with it, and compare the deadlines as a clerk would.
-
+// Asks without rounding and then with it, and compares the deadlines as a clerk would.
 pub fn with_and_without_rounding(
   start: OfficeTime,
   hours: Hours,
@@ -424,6 +438,7 @@ pub fn with_and_without_rounding(
   )
 }
 
+// Does the same on the office's clock.
 pub fn wall_clock_with_and_without_rounding(
   start: OfficeTime,
   hours: Hours,
