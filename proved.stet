@@ -342,6 +342,7 @@ pub fn both_ways(
 
   claim if succeeds and never_changes and keeps_its_answers() { result.0 == result.1 }
 
+  // A clock that never changes shows the start, so the call on it can't refuse that.
   spec began = start.date.at(start.clock) - offset * 1s
   prove if never_changes {
     time_zone.shows(began, LocalTime { date: start.date, time: start.clock })
@@ -368,8 +369,7 @@ pub fn both_ways(
     }
   }
 
-  spec is_steady = never_changes and keeps_its_answers()
-
+  // On that clock, the hours end on the day that plain arithmetic gives.
   prove if never_changes {
     found.plain_sum.moment.micros() == began.micros() + hours * hour_us
   }
@@ -378,6 +378,7 @@ pub fn both_ways(
     found.plain_sum.date.day_number() == start.date.day_number() + (start.clock.hour + hours) / 24
   }
 
+  // The clock shows the plain sum's time on the open day, so no jump moves the deadline.
   spec would_show = found.due.date.at(found.plain_sum.clock) - offset * 1s
   prove if never_changes {
     found.plain_sum.moment <= would_show and time_zone.shows(would_show, LocalTime {
@@ -388,12 +389,15 @@ pub fn both_ways(
 
   prove if never_changes { found.due.moment == would_show }
   prove if never_changes { found.due.clock == found.plain_sum.clock }
-  prove if is_steady { standard is :found(_) }
+
+  // Both calls have the same plain sum.
+  spec is_steady = never_changes and keeps_its_answers()
   prove if is_steady and standard is :found(other) { other.plain_sum.date == found.plain_sum.date }
   prove if is_steady and standard is :found(other) {
     other.plain_sum.clock == found.plain_sum.clock
   }
 
+  // They skip as many days. Otherwise one would have skipped the day that the other found open.
   prove if is_steady and standard is :found(other) and other.skipped.size < found.skipped.size {
     found.skipped[other.skipped.size] == other.due.date
   }
@@ -401,10 +405,6 @@ pub fn both_ways(
   prove if is_steady and standard is :found(other) and other.skipped.size > found.skipped.size {
     other.skipped[found.skipped.size] == found.due.date
   }
-
-  prove if is_steady and standard is :found(other) { other.skipped.size == found.skipped.size }
-  prove if is_steady and standard is :found(other) { other.due.date == found.due.date }
-  prove if is_steady and standard is :found(other) { other.skipped == found.skipped }
 
   (
     standard,
@@ -469,10 +469,15 @@ pub fn wall_clock_with_and_without_rounding(
     showing,
     round_up: true,
   )
+
+  // Both calls have the same plain sum, which the prover has to see a field at a time.
   prove rounded.plain_sum.moment == plain.plain_sum.moment
   prove rounded.plain_sum.date == plain.plain_sum.date
   prove rounded.plain_sum.clock == plain.plain_sum.clock
   prove rounded.plain_sum == plain.plain_sum
+
+  // The first call's open day is the first that the lookup said is open. So if the lookup keeps its
+  // answers, the second call carries to that day too, before it rounds.
   prove every date: Date {
     if plain.plain_sum.date <= date < plain.due.date {
       plain.skipped[time.days_between(plain.plain_sum.date, date)] == date
@@ -484,6 +489,9 @@ pub fn wall_clock_with_and_without_rounding(
   }
 
   prove hour_periods.ask(plain.due.date) returned false
+
+  // So it rounds up from the first call's deadline. That's a showing of the carried time, or else
+  // it's at a jump over that time, and the prover needs those cases apart.
   spec carried = LocalTime { date: plain.due.date, time: plain.plain_sum.clock }
   prove if keeps_its_answers() and time_zone.shows(plain.due.moment, carried) {
     rounded.due.moment >= plain.due.moment
